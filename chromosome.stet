@@ -1,0 +1,48 @@
+// One chromosome's coverage, as a list of pages of runs.
+import half { F16 }
+import ./page { Bases, Page }
+
+pub type Chromosome {
+  pub readonly length: Bases,
+  pages: List<Page>,
+
+  // Each page's first base. These are kept apart from the pages so that a search reads less memory.
+  page_starts: List<Bases>,
+}
+
+// The chromosome would have had more bases than an Int can count.
+pub data TooLong {}
+
+TooLong is Shown {
+  fn text(self) -> Text { "a chromosome can't have more than {Int.max_value()} bases" }
+}
+
+pub fn Chromosome.new() -> Chromosome { Chromosome { length: 0, pages: [], page_starts: [] } }
+
+// Appends one base.
+pub fn Chromosome.append(edit self, value: F16) fails TooLong { @append_run(value, 1) }
+
+// Appends `length` bases that have one value. They join the last run if it has the same bits.
+pub inline fn Chromosome.append_run(edit self, value: F16, length: Bases) fails TooLong {
+  if length > Int.max_value() - @length { fail TooLong {} }
+  if length == 0 { return }
+  if @pages.is_empty() or not @pages[@pages.size - 1].try_append(value, length) {
+    @pages.push(Page.new(value, length))
+    @page_starts.push(@length)
+  }
+
+  @length += length
+}
+
+// Returns a base's value, or none if the chromosome has no such base. The first base is 0.
+pub fn Chromosome.get(self, base: Int) -> F16? {
+  if not (0 <= base < @length) { return none }
+  index = @page_at(base)
+  page = @pages[index]
+  page.values[page.slot_at(base - @page_starts[index])]
+}
+
+// Returns the index of the page that covers a base.
+fn Chromosome.page_at(self, base: Bases) -> Size {
+  @page_starts.partition_point(start => start <= base) - 1
+}

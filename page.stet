@@ -1,0 +1,51 @@
+// A page holds up to 128 neighboring runs, in four bytes each.
+//
+// A run is stored as its value and its start, which is an offset from the page's own start. It ends
+// where the next run starts, or at the page's end. So runs can't overlap or leave a gap, and a
+// page's last run can be of any length. All positions in this module are relative to the page.
+import half { F16 }
+
+pub const capacity = 128
+
+// A position, or a number of bases.
+pub type Bases = Int where it >= 0
+
+// Where a run is stored in its page.
+pub type Slot = Int where 0 <= it < capacity
+
+pub type Page {
+  pub readonly length: Bases,
+  pub readonly last_slot: Slot,
+  starts: [u16; capacity],
+  pub readonly values: [F16; capacity],
+}
+
+// Returns a page that has one run.
+pub fn Page.new(value: F16, length: Bases) -> Page {
+  Page { length, last_slot: 0, starts: [0; capacity], values: [value; capacity] }
+}
+
+// Lengthens the last run if it has the same bits, and otherwise starts a run. Returns false, and
+// changes nothing, if that run needs a new page.
+pub inline fn Page.try_append(edit self, value: F16, length: Bases) -> Bool {
+  if value != @values[@last_slot] {
+    if @last_slot == capacity - 1 { return false }
+    start = u16.of(@length) else return false
+    @last_slot += 1
+    @starts[@last_slot] = start
+    @values[@last_slot] = value
+  }
+
+  @length += length
+  true
+}
+
+// Returns the slot of the run that covers a base.
+pub simd fn Page.slot_at(self, base: Bases) -> Slot {
+  offset = u16.of(base) else return @last_slot
+
+  // Unlike a binary search, a count is vectorized and reads its cache lines side by side.
+  var slot = u16(0)
+  for next in 1..@last_slot + 1 { slot += u16(@starts[next] <= offset) }
+  slot
+}

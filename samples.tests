@@ -1,0 +1,53 @@
+// Coverage for the tests, both as a Chromosome and as a plain list with a value for each base.
+import half { F16 }
+import random
+import ./chromosome { Chromosome }
+
+pub fn depth(number: F32) -> F16 { F16.from_f32(number) }
+
+pub const zero = F16.from_bits(0x0000)
+pub const minus_zero = F16.from_bits(0x8000)
+pub const infinity = F16.from_bits(0x7c00)
+pub const minus_infinity = F16.from_bits(0xfc00)
+pub const nan = F16.from_bits(0x7e00)
+pub const other_nan = F16.from_bits(0xfc01)
+
+// Returns a chromosome that has these runs, each a value and a length.
+pub fn chromosome_of(runs: [(F16, Int)]) -> Chromosome {
+  var chromosome = Chromosome.new()
+  for (value, length) in runs { chromosome.append_run(value, length) }
+  chromosome
+}
+
+pub type Values = depths | finite | special | any_bits
+
+pub data Sample { chromosome: Chromosome, bases: List<F16> }
+
+// Returns up to several pages of short runs, some of which are empty or repeat a value.
+pub fn sample(seed: Int, values: Values) -> Sample {
+  var rng = random.new(seed), chromosome = Chromosome.new(), bases = List<F16>()
+  for _ in 0..rng.below(if rng.chance(0.3) { 8 } else { 1200 }) {
+    value = any_value(edit rng, values)
+    length = rng.below(if rng.chance(0.01) { 100 } else { 4 })
+    chromosome.append_run(value, length)
+    bases.grow_by(length, value)
+  }
+
+  Sample { chromosome, bases }
+}
+
+pub fn any_value(edit rng: random.Rng, values: Values) -> F16 {
+  match values {
+    :depths => depth(F32(rng.below(6)))
+    :finite => F16.from_bits(u16(rng.below(0x7c00) + 0x8000 * rng.below(2)))
+    :special => {
+      common = [zero, minus_zero, nan, other_nan, depth(-1.0)]
+      if rng.chance(0.004) {
+        [infinity, minus_infinity][rng.below(2)]
+      } else {
+        common[rng.below(5)]
+      }
+    }
+    :any_bits => F16.from_bits(u16(rng.below(0x1_0000)))
+  }
+}
