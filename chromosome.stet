@@ -1,6 +1,10 @@
 // One chromosome's coverage, as a list of pages of runs.
+//
+// A range is `from` and `to`. As in a BED file, bases count from 0 and `to` isn't included.
+part walks
+
 import half { F16 }
-import ./page { Bases, Page }
+import ./page { Bases, Page, Slot }
 
 pub type Chromosome {
   pub readonly length: Bases,
@@ -15,6 +19,15 @@ pub data TooLong {}
 
 TooLong is Shown {
   fn text(self) -> Text { "a chromosome can't have more than {Int.max_value()} bases" }
+}
+
+// A range starts before base 0, ends before it starts, or extends past the chromosome's end.
+pub data BadRange { from: Int, to: Int, length: Bases }
+
+BadRange is Shown {
+  fn text(self) -> Text {
+    "{@from}..{@to} isn't a range in a chromosome of {@length} bases"
+  }
 }
 
 pub fn Chromosome.new() -> Chromosome { Chromosome { length: 0, pages: [], page_starts: [] } }
@@ -40,6 +53,10 @@ pub fn Chromosome.get(self, base: Int) -> F16? {
   index = @page_at(base)
   page = @pages[index]
   page.values[page.slot_at(base - @page_starts[index])]
+}
+
+fn Chromosome.check_range(self, from: Int, to: Int) fails BadRange {
+  if not (0 <= from <= to <= @length) { fail BadRange { from, to, length: @length } }
 }
 
 // Returns the index of the page that covers a base.

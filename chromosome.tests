@@ -1,4 +1,6 @@
-import ./samples { Values, chromosome_of, depth, sample }
+import ./samples {
+  Values, chromosome_of, depth, minus_zero, nan, other_nan, sample, some_ranges, zero,
+}
 
 test "an empty chromosome has no bases" {
   chromosome = Chromosome.new()
@@ -39,4 +41,43 @@ test "a length that an Int can't hold is refused, and changes nothing" {
   chromosome.append(depth(2.0))
   expect chromosome.get(Int.max_value() - 1) == depth(2.0)
   expect chromosome.append(depth(2.0)) fails TooLong {}
+}
+
+test "runs merge when their bits are equal, and only then" {
+  var chromosome = Chromosome.new()
+  for value in [zero, zero, minus_zero, nan, nan, other_nan] { chromosome.append(value) }
+  chromosome.append_run(depth(7.0), 0)
+  chromosome.append_run(other_nan, 4)
+  expect chromosome.runs(0, 10).list() == [
+    Run { from: 0, to: 2, value: zero },
+    Run { from: 2, to: 3, value: minus_zero },
+    Run { from: 3, to: 5, value: nan },
+    Run { from: 5, to: 10, value: other_nan },
+  ]
+}
+
+test "the last run of a full page still grows" {
+  var chromosome = chromosome_of(List.filled_by(128, i => (depth(F32(i)), 1)))
+  chromosome.append_run(depth(127.0), 100_000)
+  expect chromosome.runs(127, chromosome.length).count() == 1
+}
+
+test "a range's runs are its stretches of equal bits" (seed: Int, values: Values) {
+  made = sample(seed, values)
+  for (from, to) in some_ranges(seed, made.bases.size) {
+    var expected = List<Run>(), at = from
+    for stretch in made.bases[from..to].chunks_by(value => value.bits()) {
+      expected.push(Run { from: at, to: at + stretch.size, value: stretch[0] })
+      at += stretch.size
+    }
+
+    expect made.chromosome.runs(from, to).list() == expected
+  }
+}
+
+test "a range that isn't inside the chromosome is refused" {
+  chromosome = chromosome_of([(depth(1.0), 10)])
+  (from, to) =
+    each((0, 11), (10, 11), (11, 11), (-1, 5), (6, 5), (Int.min_value(), Int.max_value()))
+  expect chromosome.runs(from, to) fails BadRange { length: 10, .. }
 }

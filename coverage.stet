@@ -5,6 +5,9 @@ pub module
 import ./chromosome
 import ./page
 
+pub type BadRange = chromosome.BadRange
 pub type Bases = page.Bases
 pub type Chromosome = chromosome.Chromosome
+pub type Run = chromosome.Run
+pub type Runs = chromosome.Runs
 pub type TooLong = chromosome.TooLong

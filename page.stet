@@ -40,6 +40,11 @@ pub inline fn Page.try_append(edit self, value: F16, length: Bases) -> Bool {
   true
 }
 
+// Returns the position just after a run's last base.
+pub inline fn Page.run_end(self, slot: Slot) -> Bases {
+  if slot < @last_slot { @starts[slot + 1] } else { @length }
+}
+
 // Returns the slot of the run that covers a base.
 pub simd fn Page.slot_at(self, base: Bases) -> Slot {
   offset = u16.of(base) else return @last_slot

@@ -51,3 +51,16 @@ pub fn any_value(edit rng: random.Rng, values: Values) -> F16 {
     :any_bits => F16.from_bits(u16(rng.below(0x1_0000)))
   }
 }
+
+// Returns the whole range, the empty ones at each end, and some short and long ones between.
+pub fn some_ranges(seed: Int, length: Int) -> List<(Int, Int)> {
+  var rng = random.stream(seed, 1)
+  var ranges: List<(Int, Int)> = [(0, length), (0, 0), (length, length)]
+  for _ in 0..12 {
+    from = rng.below(length + 1)
+    longest = if rng.chance(0.5) { length - from } else { min(length - from, 20) }
+    ranges.push((from, from + rng.below(longest + 1)))
+  }
+
+  ranges
+}
