@@ -1,0 +1,13 @@
+test "every number is found again from its rank, and no NaN is" {
+  for bits in 0..0x1_0000 {
+    value = F16.from_bits(u16(bits))
+    expect number_of(rank_of(value)) == if value.to_f32().is_nan() { none } else { some(value) }
+  }
+}
+
+test "each rank's number is greater than the one before, apart from 0 after -0" {
+  for rank in Int(lowest_number)..0xffff {
+    (lower, higher) = (try number_of(u16(rank)), try number_of(u16(rank + 1)))
+    expect lower.to_f32() < higher.to_f32() or (lower.bits() == 0x8000 and higher.bits() == 0)
+  }
+}
