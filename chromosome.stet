@@ -1,10 +1,12 @@
 // One chromosome's coverage, as a list of pages of runs.
 //
 // A range is `from` and `to`. As in a BED file, bases count from 0 and `to` isn't included.
-part walks
+part queries, walks
 
 import half { F16 }
 import ./page { Bases, Page, Slot }
+import ./peaks { Peaks }
+import ./ranks
 
 pub type Chromosome {
   pub readonly length: Bases,
@@ -12,6 +14,9 @@ pub type Chromosome {
 
   // Each page's first base. These are kept apart from the pages so that a search reads less memory.
   page_starts: List<Bases>,
+
+  // The highest rank in each page but the last, which may still grow.
+  peaks: Peaks,
 }
 
 // The chromosome would have had more bases than an Int can count.
@@ -30,7 +35,9 @@ BadRange is Shown {
   }
 }
 
-pub fn Chromosome.new() -> Chromosome { Chromosome { length: 0, pages: [], page_starts: [] } }
+pub fn Chromosome.new() -> Chromosome {
+  Chromosome { length: 0, pages: [], page_starts: [], peaks: Peaks.new() }
+}
 
 // Appends one base.
 pub fn Chromosome.append(edit self, value: F16) fails TooLong { @append_run(value, 1) }
@@ -40,10 +47,18 @@ pub inline fn Chromosome.append_run(edit self, value: F16, length: Bases) fails 
   if length > Int.max_value() - @length { fail TooLong {} }
   if length == 0 { return }
   if @pages.is_empty() or not @pages[@pages.size - 1].try_append(value, length) {
-    @pages.push(Page.new(value, length))
-    @page_starts.push(@length)
+    @append_page(value, length)
+    return
   }
 
+  @length += length
+}
+
+// Closes the last page, and starts another with one run.
+fn Chromosome.append_page(edit self, value: F16, length: Bases) {
+  if @pages.last() is some(closed) { @peaks.push(closed.highest(0, closed.length)) }
+  @pages.push(Page.new(value, length))
+  @page_starts.push(@length)
   @length += length
 }
 

@@ -4,6 +4,7 @@
 // where the next run starts, or at the page's end. So runs can't overlap or leave a gap, and a
 // page's last run can be of any length. All positions in this module are relative to the page.
 import half { F16 }
+import ./ranks { Rank, rank_of }
 
 pub const capacity = 128
 
@@ -53,4 +54,14 @@ pub simd fn Page.slot_at(self, base: Bases) -> Slot {
   var slot = u16(0)
   for next in 1..@last_slot + 1 { slot += u16(@starts[next] <= offset) }
   slot
+}
+
+// Returns the highest rank in a range that isn't empty.
+pub simd fn Page.highest(self, from: Bases, to: Bases) -> Rank {
+  var highest: Rank = 0
+  for slot in @slot_at(from)..@slot_at(to - 1) + 1 {
+    highest = max(highest, rank_of(@values[slot]))
+  }
+
+  highest
 }

@@ -11,6 +11,8 @@ pub type Peaks {
   groups: Box<Peaks>? = none,
 }
 
+pub fn Peaks.new() -> Peaks { Peaks {} }
+
 pub fn Peaks.push(edit self, rank: Rank) {
   @ranks.push(rank)
   if @ranks.size % group_size != 0 { return }

@@ -1,0 +1,23 @@
+// Range queries. Each reads runs only in the pages at the range's two ends, and uses what's kept
+// about each full page for the ones between.
+part of chromosome
+
+// Returns the largest value in a range, or none if it's empty or all NaN. 0 is larger than -0.
+pub fn Chromosome.maximum(self, from: Int, to: Int) -> F16? fails BadRange {
+  @check_range(from, to)
+  if from == to { return none }
+  (first, last) = @pages_of(from, to)
+  (head, head_start) = (@pages[first], @page_starts[first])
+  if first == last {
+    return ranks.number_of(head.highest(from - head_start, to - head_start))
+  }
+
+  in_head = head.highest(from - head_start, head.length)
+  in_tail = @pages[last].highest(0, to - @page_starts[last])
+  ranks.number_of(max(max(in_head, @peaks.highest(first + 1, last)), in_tail))
+}
+
+// Returns the indexes of the first and last pages of a range that isn't empty.
+inline fn Chromosome.pages_of(self, from: Bases, to: Bases) -> (Size, Size) {
+  (@page_at(from), @page_at(to - 1))
+}

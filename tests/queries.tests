@@ -1,0 +1,59 @@
+// Compares each query with a scan of a plain list. The scans work on floats, and call nothing of
+// the package's.
+import half { F16 }
+import ../samples {
+  Values, chromosome_of, depth, infinity, minus_infinity, minus_zero, nan, other_nan, sample,
+  some_ranges, zero,
+}
+
+fn scanned_maximum(bases: [F16]) -> F16? {
+  var best: F16? = none
+  for value in bases.filter(value => not value.to_f32().is_nan()) {
+    so_far = best else value
+    is_larger = value.to_f32() > so_far.to_f32() or (value == zero and so_far == minus_zero)
+    best = if is_larger { value } else { so_far }
+  }
+
+  best
+}
+
+test "the maximum is what a scan finds" (seed: Int, values: Values) {
+  made = sample(seed, values)
+  for (from, to) in some_ranges(seed, made.bases.size) {
+    expect made.chromosome.maximum(from, to) == scanned_maximum(made.bases[from..to])
+  }
+}
+
+test "the maximum of odd values" {
+  values = [
+    nan,
+    other_nan,
+    minus_infinity,
+    depth(-2.0),
+    minus_zero,
+    zero,
+    minus_zero,
+    infinity,
+    nan,
+  ]
+  chromosome = chromosome_of(values.map(value => (value, 1)))
+  expect chromosome.maximum(3, 3) is none
+  expect chromosome.maximum(0, 2) is none
+  expect chromosome.maximum(0, 3) == minus_infinity
+  expect chromosome.maximum(0, 4) == depth(-2.0)
+  expect chromosome.maximum(0, 5) == minus_zero
+  expect chromosome.maximum(0, 7) == zero
+  expect chromosome.maximum(0, 9) == infinity
+}
+
+// Each of these runs is too long to share a page with the next.
+test "the maximum over many pages" {
+  depths = List.filled_by(100, i => depth(F32(i * 37 % 101)))
+  chromosome = chromosome_of(depths.map(value => (value, 70_000)))
+  for first in 0..100 {
+    for last in first..100 {
+      found = chromosome.maximum(first * 70_000 + 69_999, (last + 1) * 70_000)
+      expect found == scanned_maximum(depths[first..last + 1])
+    }
+  }
+}
