@@ -7,6 +7,7 @@ import half { F16 }
 import ./page { Bases, Page, Slot }
 import ./peaks { Peaks }
 import ./ranks
+import ./totals { Totals }
 
 pub type Chromosome {
   pub readonly length: Bases,
@@ -17,6 +18,9 @@ pub type Chromosome {
 
   // The highest rank in each page but the last, which may still grow.
   peaks: Peaks,
+
+  // For the same pages, the totals from base 0 to the page's end.
+  running_totals: List<Totals>,
 }
 
 // The chromosome would have had more bases than an Int can count.
@@ -36,7 +40,7 @@ BadRange is Shown {
 }
 
 pub fn Chromosome.new() -> Chromosome {
-  Chromosome { length: 0, pages: [], page_starts: [], peaks: Peaks.new() }
+  Chromosome { length: 0, pages: [], page_starts: [], peaks: Peaks.new(), running_totals: [] }
 }
 
 // Appends one base.
@@ -56,7 +60,12 @@ pub inline fn Chromosome.append_run(edit self, value: F16, length: Bases) fails 
 
 // Closes the last page, and starts another with one run.
 fn Chromosome.append_page(edit self, value: F16, length: Bases) {
-  if @pages.last() is some(closed) { @peaks.push(closed.highest(0, closed.length)) }
+  if @pages.last() is some(closed) {
+    @peaks.push(closed.highest(0, closed.length))
+    earlier = @running_totals.last() else Totals {}
+    @running_totals.push(earlier.plus(closed.totals(0, closed.length)))
+  }
+
   @pages.push(Page.new(value, length))
   @page_starts.push(@length)
   @length += length

@@ -5,6 +5,7 @@
 // page's last run can be of any length. All positions in this module are relative to the page.
 import half { F16 }
 import ./ranks { Rank, rank_of }
+import ./totals { Totals }
 
 pub const capacity = 128
 
@@ -64,4 +65,26 @@ pub simd fn Page.highest(self, from: Bases, to: Bases) -> Rank {
   }
 
   highest
+}
+
+// Returns the totals of a range that isn't empty.
+pub simd fn Page.totals(self, from: Bases, to: Bases) -> Totals {
+  (first, last) = (@slot_at(from), @slot_at(to - 1))
+  @totals_of_runs(first, last)
+    .minus(Totals.of_run(@values[first], from - @starts[first]))
+    .plus(Totals.of_run(@values[last], to - @starts[last]))
+}
+
+// Returns the totals of the runs `first..end`. Those have under 2^16 bases, so narrow sums will do.
+inline fn Page.totals_of_runs(self, first: Slot, end: Slot) -> Totals {
+  var sum = 0, numbers = u16(0), infinities = u16(0), minus_infinities = u16(0)
+  for slot in first..end {
+    (value, length) = (@values[slot], @starts[slot + 1] - @starts[slot])
+    sum += totals.units_of(value) * length
+    numbers += if totals.is_number(value) { length } else { 0 }
+    infinities += if totals.is_infinity(value) { length } else { 0 }
+    minus_infinities += if totals.is_minus_infinity(value) { length } else { 0 }
+  }
+
+  Totals { sum, numbers, infinities, minus_infinities }
 }

@@ -17,6 +17,21 @@ pub fn Chromosome.maximum(self, from: Int, to: Int) -> F16? fails BadRange {
   ranks.number_of(max(max(in_head, @peaks.highest(first + 1, last)), in_tail))
 }
 
+// Returns the mean of a range's values, leaving out NaNs, or none if it's empty or all NaN.
+pub fn Chromosome.mean(self, from: Int, to: Int) -> F64? fails BadRange { @totals(from, to).mean() }
+
+fn Chromosome.totals(self, from: Int, to: Int) -> Totals fails BadRange {
+  @check_range(from, to)
+  if from == to { return Totals {} }
+  (first, last) = @pages_of(from, to)
+  (head, head_start) = (@pages[first], @page_starts[first])
+  if first == last { return head.totals(from - head_start, to - head_start) }
+
+  in_head = head.totals(from - head_start, head.length)
+  in_tail = @pages[last].totals(0, to - @page_starts[last])
+  in_head.plus(@running_totals[last - 1].minus(@running_totals[first])).plus(in_tail)
+}
+
 // Returns the indexes of the first and last pages of a range that isn't empty.
 inline fn Chromosome.pages_of(self, from: Bases, to: Bases) -> (Size, Size) {
   (@page_at(from), @page_at(to - 1))

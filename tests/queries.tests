@@ -57,3 +57,43 @@ test "the maximum over many pages" {
     }
   }
 }
+
+// The samples are small enough that an F64 sum of their half floats is exact.
+fn scanned_mean(bases: [F16]) -> F64? {
+  numbers = bases.map(value => F64(value.to_f32())).filter(number => not number.is_nan())
+  var sum = 0.0
+  for number in numbers { sum += number }
+  if numbers.is_empty() { none } else { sum / F64(numbers.size) }
+}
+
+test "the mean is what a scan finds" (seed: Int, values: Values) {
+  made = sample(seed, values)
+  for (from, to) in some_ranges(seed, made.bases.size) {
+    expected = scanned_mean(made.bases[from..to])
+    expect made.chromosome.mean(from, to).map(mean => mean.bits())
+      == expected.map(mean => mean.bits())
+  }
+}
+
+test "the mean of odd values" {
+  chromosome =
+    chromosome_of([(nan, 2), (depth(3.0), 1), (depth(6.0), 2), (infinity, 1), (minus_infinity, 1)])
+  expect chromosome.mean(3, 3) is none
+  expect chromosome.mean(0, 2) is none
+  expect chromosome.mean(0, 5) == 5.0
+  expect chromosome.mean(0, 6) == F64.infinity()
+  expect chromosome.mean(6, 7) == -F64.infinity()
+  expect (try chromosome.mean(0, 7)).is_nan()
+}
+
+test "huge or infinite values earlier in a chromosome don't disturb a mean of tiny ones" {
+  (tiny, small) = (F16.from_bits(1), F16.from_bits(3))
+  var chromosome = chromosome_of([(depth(65_504.0), 1 << 62), (infinity, 1), (nan, 1)])
+  start = chromosome.length
+  for i in 0..1000 {
+    chromosome.append(if i % 2 == 0 { tiny } else { small })
+  }
+
+  expect chromosome.mean(start, start + 1000) == F64(F16.from_bits(2).to_f32())
+  expect chromosome.mean(0, 1 << 62) == 65_504.0
+}
