@@ -6,7 +6,7 @@ part queries, walks
 import half { F16 }
 import ./page { Bases, Page, Slot }
 import ./peaks { Peaks }
-import ./ranks
+import ./ranks { Rank }
 import ./totals { Totals }
 
 pub type Chromosome {
@@ -16,8 +16,9 @@ pub type Chromosome {
   // Each page's first base. These are kept apart from the pages so that a search reads less memory.
   page_starts: List<Bases>,
 
-  // The highest rank in each page but the last, which may still grow.
+  // The highest and lowest ranks in each page but the last, which may still grow.
   peaks: Peaks,
+  floors: List<Rank>,
 
   // For the same pages, the totals from base 0 to the page's end.
   running_totals: List<Totals>,
@@ -40,7 +41,14 @@ BadRange is Shown {
 }
 
 pub fn Chromosome.new() -> Chromosome {
-  Chromosome { length: 0, pages: [], page_starts: [], peaks: Peaks.new(), running_totals: [] }
+  Chromosome {
+    length: 0,
+    pages: [],
+    page_starts: [],
+    peaks: Peaks.new(),
+    floors: [],
+    running_totals: [],
+  }
 }
 
 // Appends one base.
@@ -62,6 +70,7 @@ pub inline fn Chromosome.append_run(edit self, value: F16, length: Bases) fails 
 fn Chromosome.append_page(edit self, value: F16, length: Bases) {
   if @pages.last() is some(closed) {
     @peaks.push(closed.highest(0, closed.length))
+    @floors.push(closed.lowest())
     earlier = @running_totals.last() else Totals {}
     @running_totals.push(earlier.plus(closed.totals(0, closed.length)))
   }
@@ -86,4 +95,9 @@ fn Chromosome.check_range(self, from: Int, to: Int) fails BadRange {
 // Returns the index of the page that covers a base.
 fn Chromosome.page_at(self, base: Bases) -> Size {
   @page_starts.partition_point(start => start <= base) - 1
+}
+
+// Returns the position just after a page's last base, without reading the page.
+inline fn Chromosome.page_end(self, index: Size) -> Bases {
+  if index + 1 < @page_starts.size { @page_starts[index + 1] } else { @length }
 }

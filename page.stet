@@ -67,6 +67,26 @@ pub simd fn Page.highest(self, from: Bases, to: Bases) -> Rank {
   highest
 }
 
+// Returns the lowest rank in the page.
+pub simd fn Page.lowest(self) -> Rank {
+  var lowest = Rank.max_value()
+  for slot in 0..@last_slot + 1 { lowest = min(lowest, rank_of(@values[slot])) }
+  lowest
+}
+
+// Counts the bases whose rank is over `bar`, in a range that isn't empty.
+pub simd fn Page.count_over(self, from: Bases, to: Bases, bar: Rank) -> Bases {
+  (first, last) = (@slot_at(from), @slot_at(to - 1))
+  var in_runs = u16(0)
+  for slot in first..last {
+    in_runs += if rank_of(@values[slot]) > bar { @starts[slot + 1] - @starts[slot] } else { 0 }
+  }
+
+  before_from = if rank_of(@values[first]) > bar { from - @starts[first] } else { 0 }
+  in_last_run = if rank_of(@values[last]) > bar { to - @starts[last] } else { 0 }
+  in_runs - before_from + in_last_run
+}
+
 // Returns the totals of a range that isn't empty.
 pub simd fn Page.totals(self, from: Bases, to: Bases) -> Totals {
   (first, last) = (@slot_at(from), @slot_at(to - 1))

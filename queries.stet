@@ -1,5 +1,5 @@
-// Range queries. Each reads runs only in the pages at the range's two ends, and uses what's kept
-// about each full page for the ones between.
+// Range queries. They use what's kept about each closed page, and read a page's runs only where
+// that doesn't settle the answer.
 part of chromosome
 
 // Returns the largest value in a range, or none if it's empty or all NaN. 0 is larger than -0.
@@ -30,6 +30,35 @@ fn Chromosome.totals(self, from: Int, to: Int) -> Totals fails BadRange {
   in_head = head.totals(from - head_start, head.length)
   in_tail = @pages[last].totals(0, to - @page_starts[last])
   in_head.plus(@running_totals[last - 1].minus(@running_totals[first])).plus(in_tail)
+}
+
+// Counts the bases in a range whose value is greater than a threshold.
+pub fn Chromosome.count_above(self, from: Int, to: Int, threshold: F16) -> Bases fails BadRange {
+  @check_range(from, to)
+  if from == to { return 0 }
+  bar = ranks.bar_for(threshold)
+  var count = 0, at = from, index = @page_at(from)
+  while at < to {
+    (start, end) = (@page_starts[index], min(@page_end(index), to))
+    count += match @side_of_page(index, bar) {
+      :over => end - at
+      :not_over => 0
+      :unknown => @pages[index].count_over(at - start, end - start, bar)
+    }
+
+    (at, index) = (end, index + 1)
+  }
+
+  count
+}
+
+type Side = over | not_over | unknown
+
+// Says which side of a bar all of a page's ranks are on, if that's known without reading the page.
+inline fn Chromosome.side_of_page(self, index: Size, bar: Rank) -> Side {
+  if index >= @floors.size { return :unknown }
+  if @floors[index] > bar { return :over }
+  if @peaks.ranks[index] <= bar { :not_over } else { :unknown }
 }
 
 // Returns the indexes of the first and last pages of a range that isn't empty.

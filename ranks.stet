@@ -26,3 +26,11 @@ pub fn number_of(rank: Rank) -> F16? {
   ordered = rank - nans_per_sign
   F16.from_bits(if ordered >= 0x8000 { ordered & 0x7fff } else { ~ordered })
 }
+
+// Returns the highest rank that isn't above a threshold. As with floats, 0 isn't above -0, a NaN
+// isn't above anything, and nothing is above a NaN.
+pub fn bar_for(threshold: F16) -> Rank {
+  rank = rank_of(threshold)
+  if rank < lowest_number { return Rank.max_value() }
+  if threshold.bits() == 0x8000 { rank + 1 } else { rank }
+}

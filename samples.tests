@@ -19,7 +19,7 @@ pub fn chromosome_of(runs: [(F16, Int)]) -> Chromosome {
   chromosome
 }
 
-pub type Values = depths | finite | special | any_bits
+pub type Values = depths | drifting | finite | special | any_bits
 
 pub data Sample { chromosome: Chromosome, bases: List<F16> }
 
@@ -27,7 +27,7 @@ pub data Sample { chromosome: Chromosome, bases: List<F16> }
 pub fn sample(seed: Int, values: Values) -> Sample {
   var rng = random.new(seed), chromosome = Chromosome.new(), bases = List<F16>()
   for _ in 0..rng.below(if rng.chance(0.3) { 8 } else { 1200 }) {
-    value = any_value(edit rng, values)
+    value = any_value(edit rng, values, bases.size)
     length = rng.below(if rng.chance(0.01) { 100 } else { 4 })
     chromosome.append_run(value, length)
     bases.grow_by(length, value)
@@ -36,9 +36,11 @@ pub fn sample(seed: Int, values: Values) -> Sample {
   Sample { chromosome, bases }
 }
 
-pub fn any_value(edit rng: random.Rng, values: Values) -> F16 {
+// Values that drift with their position leave whole pages on one side of a threshold.
+pub fn any_value(edit rng: random.Rng, values: Values, position: Int) -> F16 {
   match values {
     :depths => depth(F32(rng.below(6)))
+    :drifting => depth(F32(position / 600 % 2 * 5 + rng.below(5)))
     :finite => F16.from_bits(u16(rng.below(0x7c00) + 0x8000 * rng.below(2)))
     :special => {
       common = [zero, minus_zero, nan, other_nan, depth(-1.0)]

@@ -1,9 +1,10 @@
 // Compares each query with a scan of a plain list. The scans work on floats, and call nothing of
 // the package's.
 import half { F16 }
+import random
 import ../samples {
-  Values, chromosome_of, depth, infinity, minus_infinity, minus_zero, nan, other_nan, sample,
-  some_ranges, zero,
+  Values, any_value, chromosome_of, depth, infinity, minus_infinity, minus_zero, nan, other_nan,
+  sample, some_ranges, zero,
 }
 
 fn scanned_maximum(bases: [F16]) -> F16? {
@@ -96,4 +97,26 @@ test "huge or infinite values earlier in a chromosome don't disturb a mean of ti
 
   expect chromosome.mean(start, start + 1000) == F64(F16.from_bits(2).to_f32())
   expect chromosome.mean(0, 1 << 62) == 65_504.0
+}
+
+fn is_above(value: F16, threshold: F16) -> Bool { value.to_f32() > threshold.to_f32() }
+
+test "the count above a threshold is what a scan finds" (seed: Int, values: Values) {
+  made = sample(seed, values)
+  var rng = random.stream(seed, 2)
+  for (from, to) in some_ranges(seed, made.bases.size) {
+    threshold = any_value(edit rng, values, from)
+    expected = made.bases[from..to].count(value => is_above(value, threshold))
+    expect made.chromosome.count_above(from, to, threshold) == expected
+  }
+}
+
+test "odd values and thresholds compare as floats do" {
+  chromosome =
+    chromosome_of([(nan, 1), (minus_infinity, 2), (minus_zero, 4), (zero, 8), (infinity, 1 << 40)])
+  counts = [nan, minus_infinity, minus_zero, zero, infinity].map(
+    threshold => chromosome.count_above(0, 31, threshold)
+  )
+  expect counts == [0, 4 + 8 + 16, 16, 16, 0]
+  expect chromosome.count_above(0, chromosome.length, zero) == 1 << 40
 }
