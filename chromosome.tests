@@ -82,5 +82,6 @@ test "a range that isn't inside the chromosome is refused" {
   expect chromosome.runs(from, to) fails BadRange { length: 10, .. }
   expect chromosome.mean(from, to) fails BadRange { length: 10, .. }
   expect chromosome.count_above(from, to, zero) fails BadRange { length: 10, .. }
+  expect chromosome.spans_above(from, to, zero) fails BadRange { length: 10, .. }
   expect chromosome.maximum(from, to) fails BadRange { length: 10, .. }
 }

@@ -10,4 +10,6 @@ pub type Bases = page.Bases
 pub type Chromosome = chromosome.Chromosome
 pub type Run = chromosome.Run
 pub type Runs = chromosome.Runs
+pub type Span = chromosome.Span
+pub type Spans = chromosome.Spans
 pub type TooLong = chromosome.TooLong

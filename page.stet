@@ -42,6 +42,8 @@ pub inline fn Page.try_append(edit self, value: F16, length: Bases) -> Bool {
   true
 }
 
+pub inline fn Page.run_start(self, slot: Slot) -> Bases { @starts[slot] }
+
 // Returns the position just after a run's last base.
 pub inline fn Page.run_end(self, slot: Slot) -> Bases {
   if slot < @last_slot { @starts[slot + 1] } else { @length }
@@ -85,6 +87,15 @@ pub simd fn Page.count_over(self, from: Bases, to: Bases, bar: Rank) -> Bases {
   before_from = if rank_of(@values[first]) > bar { from - @starts[first] } else { 0 }
   in_last_run = if rank_of(@values[last]) > bar { to - @starts[last] } else { 0 }
   in_runs - before_from + in_last_run
+}
+
+// Returns the first run from `first` on whose rank is over `bar`, or isn't, as `is_over` says.
+pub inline fn Page.find_run(self, first: Slot, bar: Rank, is_over: Bool) -> Slot? {
+  for slot in first..@last_slot + 1 {
+    if (rank_of(@values[slot]) > bar) == is_over { return slot }
+  }
+
+  none
 }
 
 // Returns the totals of a range that isn't empty.

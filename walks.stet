@@ -36,3 +36,42 @@ pub Runs is Iterator {
     run
   }
 }
+
+// The bases `from..to`.
+pub data Span { from: Bases, to: Bases }
+
+pub type Spans { rest: Runs, bar: Rank }
+
+// Returns each stretch of bases in a range whose values are greater than a threshold, in order. The
+// stretches are as long as the range allows, so no two of them touch.
+pub fn Chromosome.spans_above(self, from: Int, to: Int, threshold: F16) -> Spans fails BadRange {
+  Spans { rest: @runs(from, to), bar: ranks.bar_for(threshold) }
+}
+
+pub Spans is Iterator {
+  fn next(edit self) -> Span? {
+    @rest.skip_to(@bar, is_over: true)
+    from = @rest.at
+    @rest.skip_to(@bar, is_over: false)
+    if from < @rest.at { Span { from, to: @rest.at } } else { none }
+  }
+}
+
+// Moves to the first base whose rank is over `bar`, or isn't, or else to the range's end.
+simd fn Runs.skip_to(edit self, bar: Rank, is_over: Bool) {
+  other_side: Side = if is_over { :not_over } else { :over }
+  while @at < @to {
+    page = @chromosome.pages[@index]
+    if @chromosome.side_of_page(@index, bar) != other_side
+        and page.find_run(@slot, bar, is_over) is some(slot) {
+      run_start = @chromosome.page_starts[@index] + page.run_start(slot)
+      @at = min(max(@at, run_start), @to)
+      @slot = slot
+      return
+    }
+
+    @at = min(@chromosome.page_end(@index), @to)
+    @index += 1
+    @slot = 0
+  }
+}

@@ -2,6 +2,7 @@
 // the package's.
 import half { F16 }
 import random
+import ../coverage { Span }
 import ../samples {
   Values, any_value, chromosome_of, depth, infinity, minus_infinity, minus_zero, nan, other_nan,
   sample, some_ranges, zero,
@@ -119,4 +120,25 @@ test "odd values and thresholds compare as floats do" {
   )
   expect counts == [0, 4 + 8 + 16, 16, 16, 0]
   expect chromosome.count_above(0, chromosome.length, zero) == 1 << 40
+}
+
+test "the spans above a threshold are what a scan finds" (seed: Int, values: Values) {
+  made = sample(seed, values)
+  var rng = random.stream(seed, 2)
+  for (from, to) in some_ranges(seed, made.bases.size) {
+    threshold = any_value(edit rng, values, from)
+    var expected = List<Span>(), at = from
+    for stretch in made.bases[from..to].chunks_by(value => is_above(value, threshold)) {
+      if is_above(stretch[0], threshold) { expected.push(Span { from: at, to: at + stretch.size }) }
+      at += stretch.size
+    }
+
+    expect made.chromosome.spans_above(from, to, threshold).list() == expected
+  }
+}
+
+test "a span crosses pages, and is cut to fit the range" {
+  chromosome = chromosome_of([1, 5, 6, 7, 1, 1, 9].map(number => (depth(F32(number)), 100_000)))
+  expect chromosome.spans_above(150_000, 650_000, depth(1.0)).list()
+    == [Span { from: 150_000, to: 400_000 }, Span { from: 600_000, to: 650_000 }]
 }
