@@ -4,6 +4,7 @@
 part queries, walks
 
 import half { F16 }
+import masks
 import ./page { Bases, Page, Slot }
 import ./peaks { Peaks }
 import ./ranks { Rank }
@@ -64,6 +65,29 @@ pub inline fn Chromosome.append_run(edit self, value: F16, length: Bases) fails 
   }
 
   @length += length
+}
+
+// Appends a base for each value. This is faster than a call of `append` for each.
+pub simd fn Chromosome.append_bases(edit self, values: [F16]) fails TooLong {
+  if values.size > Int.max_value() - @length { fail TooLong {} }
+
+  // Bit k of a mask says that a run ends at `at + k`. The values before `done` have been appended.
+  var done = 0, at = 0
+  while at + 64 < values.size {
+    block = values[at..at + 65]
+    var ends = masks.bitmask_x64(k => block[k].bits() != block[k + 1].bits())
+    while ends != 0 {
+      end = at + masks.first_set_bit(ends) + 1
+      @append_run(values[done], end - done)
+      done = end
+      ends = masks.clear_first_set_bit(ends)
+    }
+
+    at += 64
+  }
+
+  if done < at { @append_run(values[done], at - done) }
+  for value in values[at..] { @append_run(value, 1) }
 }
 
 // Closes the last page, and starts another with one run.

@@ -23,6 +23,25 @@ test "appending base by base gives the same chromosome as appending runs" (
   expect chromosome == made.chromosome
 }
 
+test "appending bases in batches gives the same chromosome too" (
+  seed: Int,
+  values: Values,
+  size: u8,
+) {
+  made = sample(seed, values)
+  var chromosome = Chromosome.new()
+  chromosome.append_bases([])
+  for batch in made.bases.chunks(Int(size) + 1) { chromosome.append_bases(batch) }
+  expect chromosome == made.chromosome
+}
+
+test "a batch's runs may end anywhere in its blocks of 64" {
+  (first, second) = (each(1, 63, 64, 65, 128, 200), each(0, 1, 63, 64, 65, 200))
+  var chromosome = Chromosome.new()
+  chromosome.append_bases(List.filled(first, zero) + List.filled(second, minus_zero))
+  expect chromosome == chromosome_of([(zero, first), (minus_zero, second)])
+}
+
 test "a run may start on either side of the largest offset that a page can store" {
   length = each(65_534, 65_535, 65_536, 65_537, 1 << 40)
   chromosome = chromosome_of([(depth(1.0), length), (depth(2.0), 1), (depth(3.0), length)])
@@ -37,6 +56,7 @@ test "a length that an Int can't hold is refused, and changes nothing" {
   var chromosome = chromosome_of([(depth(1.0), Int.max_value() - 1)])
   before = chromosome
   expect chromosome.append_run(depth(2.0), 2) fails TooLong {}
+  expect chromosome.append_bases([zero, nan]) fails TooLong {}
   expect chromosome == before
   chromosome.append(depth(2.0))
   expect chromosome.get(Int.max_value() - 1) == depth(2.0)
