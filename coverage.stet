@@ -4,6 +4,7 @@ pub module
 
 import ./chromosome
 import ./page
+import ./track
 
 pub type BadRange = chromosome.BadRange
 pub type Bases = page.Bases
@@ -13,3 +14,4 @@ pub type Runs = chromosome.Runs
 pub type Span = chromosome.Span
 pub type Spans = chromosome.Spans
 pub type TooLong = chromosome.TooLong
+pub type Track = track.Track

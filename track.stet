@@ -1,0 +1,13 @@
+// A track is the coverage of a whole genome.
+import ./chromosome { Chromosome }
+
+// The chromosomes stay in the order in which they were added. Names are compared exactly.
+pub data Track { chromosomes: Map<Text, Chromosome> = Map() }
+
+// Returns the chromosome itself and not a copy, or none if the track doesn't have it.
+pub fn Track.get(self, name: Str) -> edit Chromosome? { @chromosomes.get(name) }
+
+// Returns a chromosome to append to, first adding an empty one if the name is new.
+pub fn Track.get_or_add(edit self, name: Str) -> edit Chromosome {
+  @chromosomes.get_or_insert_by(name, () => Chromosome.new())
+}
