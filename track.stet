@@ -1,4 +1,8 @@
 // A track is the coverage of a whole genome.
+part layout
+
+import crc
+import leb128
 import ./chromosome { Chromosome }
 
 // The chromosomes stay in the order in which they were added. Names are compared exactly.

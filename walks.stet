@@ -7,6 +7,11 @@ pub data Run { from: Bases, to: Bases, value: F16 }
 // While there are bases left, `index` and `slot` are the page and the run that cover `at`.
 pub type Runs { chromosome: read Chromosome, at: Bases, to: Bases, index: Size, slot: Slot }
 
+// Returns all of the chromosome's runs, in order.
+pub fn Chromosome.all_runs(self) -> Runs {
+  Runs { chromosome: self, at: 0, to: @length, index: 0, slot: 0 }
+}
+
 // Returns the runs in a range, in order. The first and the last are cut to fit the range.
 pub fn Chromosome.runs(self, from: Int, to: Int) -> Runs fails BadRange {
   @check_range(from, to)
