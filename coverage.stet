@@ -6,6 +6,7 @@ import ./chromosome
 import ./page
 import ./track
 
+pub type BadFile = track.BadFile
 pub type BadRange = chromosome.BadRange
 pub type Bases = page.Bases
 pub type Chromosome = chromosome.Chromosome

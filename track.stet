@@ -2,6 +2,7 @@
 part layout
 
 import crc
+import half { F16 }
 import leb128
 import ./chromosome { Chromosome }
 

@@ -1,6 +1,8 @@
 import codec
+import crc
+import half { F16 }
 import ../coverage { Track }
-import ../samples { depth, minus_zero }
+import ../samples { Values, chromosome_of, depth, minus_zero, sample }
 
 fn small_track() -> Track {
   var track = Track {}
@@ -23,7 +25,10 @@ fn small_file() -> List<u8> {
   rows.flat_map(row => codec.from_hex(row.replace(" ", "")) else panic("each row is hex"))
 }
 
-test "a track is saved in the documented layout" { expect small_track().to_bytes() == small_file() }
+test "a track is saved and loaded in the documented layout" {
+  expect small_track().to_bytes() == small_file()
+  expect Track.from_bytes(small_file()) == small_track()
+}
 
 type DiskFull {}
 
@@ -35,4 +40,99 @@ test "a failed write stops the save" {
   }) fails DiskFull {}
 
   expect writes == 3
+}
+
+type Chromosomes = List<(Text, Int, Values)> where it.size <= 4
+
+test "a saved track loads back exactly, from pieces of any size" (
+  chromosomes: Chromosomes,
+  size: u8,
+) {
+  var track = Track {}
+  for (name, seed, values) in chromosomes {
+    track.chromosomes[name] = sample(seed, values).chromosome
+  }
+
+  bytes = track.to_bytes()
+  var pieces = Deque<List<u8>>()
+  for piece in bytes.chunks(Int(size) + 1) {
+    pieces.push_back(copy piece)
+    pieces.push_back([])
+  }
+
+  loaded = Track.load(() => pieces.pop_front())
+  expect loaded == track and loaded.chromosomes.keys() == track.chromosomes.keys()
+}
+
+test "every bit pattern and the greatest length load back, over several records" {
+  var track = Track {}
+  track.chromosomes["all"] =
+    chromosome_of(List.filled_by(0x1_0000, bits => (F16.from_bits(u16(bits)), bits + 1)))
+  track.chromosomes["long"] = chromosome_of([(minus_zero, Int.max_value())])
+  expect Track.from_bytes(track.to_bytes()) == track
+}
+
+test "a file that's cut off anywhere is refused" {
+  file = small_file()
+  for size in 0..file.size { expect Track.from_bytes(file[..size]) fails :cut_off }
+}
+
+test "a file with any bit flipped is refused" {
+  for bit in 0..8 * small_file().size {
+    var file = small_file()
+    file[bit / 8] ^= u8(1) << (bit % 8)
+    expect Track.from_bytes(file) fails _
+  }
+}
+
+test "a refusal says what's wrong, and where" {
+  file = small_file()
+  expect Track.from_bytes("chr1\t0\t10\t3.5\n") fails :not_a_track
+  expect Track.from_bytes(concat(["COVTRACK", [2]])) fails :unknown_version(2)
+  expect Track.from_bytes(file + [0]) fails :extra_bytes(73)
+
+  // This loses the whole record of runs.
+  expect Track.from_bytes(file[..26] + file[46..]) fails :wrong_checksum(26)
+}
+
+// Returns a file whose checksums are right, whatever its records hold.
+fn file_of(records: [(u8, List<u8>)]) -> List<u8> {
+  var file = concat(["COVTRACK", [1]])
+  var checksum = crc.crc32c(0, file)
+  for (kind, body) in records + [('E', [])] {
+    record = concat([[kind], u64(body.size).le_bytes(), body])
+    checksum = crc.crc32c(checksum, record)
+    file.extend(record)
+    file.put_le32(checksum)
+  }
+
+  file
+}
+
+test "a record that makes no sense is refused, though its checksum is right" {
+  longest: List<u8> = concat([[0, 0], List.filled(8, u8(0xff)), [0x7f]])
+  too_long: List<u8> = concat([[0, 0], List.filled(9, u8(0xff)), [0x01]])
+  bad_records: List<(u8, List<u8>)> = [
+    ('C', ['a']),  // The name is taken.
+    ('C', [0xff]),
+    ('R', [0]),
+    ('R', [0, 0]),
+    ('R', [0, 0, 0x80]),
+    ('R', too_long),
+    ('R', longest + [0, 0, 1]),
+    ('E', [0]),
+    ('X', []),
+  ]
+
+  for record in bad_records {
+    expect Track.from_bytes(file_of([('C', ['a']), record])) fails :bad_record(23)
+  }
+
+  expect Track.from_bytes(file_of([('R', [0, 0, 1])])) fails :bad_record(9)
+}
+
+test "another writer's empty runs are dropped, and its equal ones merged" {
+  track =
+    Track.from_bytes(file_of([('C', ['a']), ('R', [0, 0x3c, 2, 0, 0, 0]), ('R', [0, 0x3c, 5])]))
+  expect track.get("a") == chromosome_of([(depth(1.0), 7)])
 }
