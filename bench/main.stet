@@ -1,0 +1,158 @@
+// Times the package on a simulated genome, and checks some of its answers against plain scans.
+//
+//   bench CHROMOSOMES MEGABASES FILE
+//
+// That's how many chromosomes, how long each is, and where to save the track. A human genome is
+// about 24 of 130.
+import coverage { Chromosome, Track }
+import half { F16 }
+import io
+import random
+
+const megabase = 1_000_000
+const read_length = 150
+const mean_depth = 30
+
+data WrongAnswer { what: Text }
+
+// Returns the depths that reads at random places give. Their runs average about three bases.
+fn simulated_megabase(edit rng: random.Rng) -> List<F16> {
+  var depths = List.filled(megabase, 0)
+  for _ in 0..megabase * mean_depth / read_length {
+    start = rng.below(megabase)
+    for base in start..start + read_length { depths[base % megabase] += 1 }
+  }
+
+  depths.map(depth => F16.from_f32(F32(depth)))
+}
+
+fn timed<T: Owned, E>(what: Str, count: Int, unit: Str, work: fn() -> T fails E) -> T fails E {
+  start = Clock.monotonic()
+  answer = work()
+  seconds = (Clock.monotonic() - start).float_seconds()
+  each_ns = (seconds * 1e9 / F64(count)).to_fixed(2)
+  Console.print(
+    "{what.pad_end(36)} {seconds.to_fixed(3).pad_start(7)} s {each_ns.pad_start(11)} ns a {unit}"
+  )
+  answer
+}
+
+// Every megabase of each chromosome is a copy of `pattern`.
+fn build(count: Int, megabases: Int, pattern: [F16]) -> Track {
+  var track = Track {}
+  for number in 1..=count {
+    edit chromosome = track.get_or_add("chr{number}")
+    for _ in 0..megabases { chromosome.append_bases(pattern) }
+  }
+
+  track
+}
+
+fn check_answers(chromosome: Chromosome, pattern: [F16], edit rng: random.Rng) {
+  for _ in 0..20 {
+    width = 1 + rng.below(min(chromosome.length, 1 << rng.below(24)))
+    from = rng.below(chromosome.length - width + 1)
+    var sum = 0.0, peak = F32(0), above = 0
+    for base in from..from + width {
+      depth = pattern[base % megabase].to_f32()
+      (sum, peak, above) = (sum + F64(depth), max(peak, depth), above + Int(depth > 30.0))
+    }
+
+    is_right = chromosome.mean(from, from + width) == sum / F64(width)
+      and chromosome.maximum(from, from + width) == F16.from_f32(peak)
+      and chromosome.count_above(from, from + width, F16.from_f32(30.0)) == above
+    if not is_right {
+      fail WrongAnswer { what: "the range {from}..{from + width}" }
+    }
+  }
+}
+
+// Runs a query on ranges of one width, at random places in the track.
+fn time_query<E>(
+  what: Str,
+  track: Track,
+  width: Int,
+  query: fn(Chromosome, Int, Int) -> Bool fails E,
+) fails E {
+  var rng = random.new(width)
+  count = 200_000
+  answered = timed("{what} of {width} bases", count, "query", () => {
+    var found = 0
+    for _ in 0..count {
+      chromosome = track.chromosomes.value_at(rng.below(track.chromosomes.size))
+      from = rng.below(chromosome.length - width + 1)
+      found += Int(query(chromosome, from, from + width))
+    }
+
+    found
+  })
+
+  if answered == 0 { panic("no query had an answer") }
+}
+
+fn time_queries(track: Track, bases: Int) {
+  for width in [100, 10_000, megabase] {
+    time_query("mean", track, width, (it, from, to) => (it.mean(from, to) else 0.0) > 1.0)
+    time_query("maximum", track, width, (it, from, to) => it.maximum(from, to) is not none)
+  }
+
+  for depth in [F32(10.0), 30.0] {
+    threshold = F16.from_f32(depth)
+    counted = timed("count all above {depth}", bases, "base", () => {
+      var count = 0
+      for _, it in track.chromosomes { count += it.count_above(0, it.length, threshold) }
+      count
+    })
+
+    listed = timed("list all spans above {depth}", bases, "base", () => {
+      var count = 0
+      for _, it in track.chromosomes {
+        for span in it.spans_above(0, it.length, threshold) { count += span.to - span.from }
+      }
+
+      count
+    })
+
+    if counted != listed { fail WrongAnswer { what: "the spans above {depth}" } }
+  }
+}
+
+fn main() -> u8 {
+  [count_text, megabases_text, file] = Env.args() else return usage()
+  count = count_text.to_int() else return usage()
+  megabases = megabases_text.to_int() else return usage()
+  if count < 1 or megabases < 1 { return usage() }
+  path: Path = "{file}"
+  bases = count * megabases * megabase
+
+  var rng = random.new(1)
+  pattern = simulated_megabase(edit rng)
+  _ = timed("append, one chromosome base by base", megabases * megabase, "base", () => {
+    var chromosome = Chromosome.new()
+    for _ in 0..megabases {
+      for value in pattern { chromosome.append(value) }
+    }
+
+    chromosome.length
+  })
+
+  track = timed("append_bases", bases, "base", () => build(count, megabases, pattern))
+  for _, chromosome in track.chromosomes { check_answers(chromosome, pattern, edit rng) }
+  time_queries(track, bases)
+
+  timed(
+    "save",
+    bases,
+    "base",
+    () => io.save_with(path, durable: false, fill: write => track.save(write)),
+  )
+  var reader = io.reader(path)
+  loaded = timed("load", bases, "base", () => Track.load(() => reader.next()))
+  if loaded != track { fail WrongAnswer { what: "the loaded track" } }
+  0
+}
+
+fn usage() -> u8 {
+  Log.line("usage: bench CHROMOSOMES MEGABASES FILE")
+  2
+}
