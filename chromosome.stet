@@ -8,6 +8,7 @@ import masks
 import ./page { Bases, Page, Slot }
 import ./peaks { Peaks }
 import ./ranks { Rank }
+import ./starts { Starts }
 import ./totals { Totals }
 
 pub type Chromosome {
@@ -15,7 +16,7 @@ pub type Chromosome {
   pages: List<Page>,
 
   // Each page's first base. These are kept apart from the pages so that a search reads less memory.
-  page_starts: List<Bases>,
+  starts: Starts,
 
   // The highest and lowest ranks in each page but the last, which may still grow.
   peaks: Peaks,
@@ -45,7 +46,7 @@ pub fn Chromosome.new() -> Chromosome {
   Chromosome {
     length: 0,
     pages: [],
-    page_starts: [],
+    starts: Starts.new(),
     peaks: Peaks.new(),
     floors: [],
     running_totals: [],
@@ -100,28 +101,23 @@ fn Chromosome.append_page(edit self, value: F16, length: Bases) {
   }
 
   @pages.push(Page.new(value, length))
-  @page_starts.push(@length)
+  @starts.push(@length)
   @length += length
 }
 
 // Returns a base's value, or none if the chromosome has no such base. The first base is 0.
 pub fn Chromosome.get(self, base: Int) -> F16? {
   if not (0 <= base < @length) { return none }
-  index = @page_at(base)
+  index = @starts.index_at(base)
   page = @pages[index]
-  page.values[page.slot_at(base - @page_starts[index])]
+  page.values[page.slot_at(base - @starts.all[index])]
 }
 
 fn Chromosome.check_range(self, from: Int, to: Int) fails BadRange {
   if not (0 <= from <= to <= @length) { fail BadRange { from, to, length: @length } }
 }
 
-// Returns the index of the page that covers a base.
-fn Chromosome.page_at(self, base: Bases) -> Size {
-  @page_starts.partition_point(start => start <= base) - 1
-}
-
 // Returns the position just after a page's last base, without reading the page.
 inline fn Chromosome.page_end(self, index: Size) -> Bases {
-  if index + 1 < @page_starts.size { @page_starts[index + 1] } else { @length }
+  if index + 1 < @starts.all.size { @starts.all[index + 1] } else { @length }
 }

@@ -15,6 +15,7 @@ pub type Bases = Int where it >= 0
 // Where a run is stored in its page.
 pub type Slot = Int where 0 <= it < capacity
 
+// The starts after the last slot are 0, so that `slot_at` can read them all.
 pub type Page {
   pub readonly length: Bases,
   pub readonly last_slot: Slot,
@@ -54,9 +55,9 @@ pub simd fn Page.slot_at(self, base: Bases) -> Slot {
   offset = u16.of(base) else return @last_slot
 
   // Unlike a binary search, a count is vectorized and reads its cache lines side by side.
-  var slot = u16(0)
-  for next in 1..@last_slot + 1 { slot += u16(@starts[next] <= offset) }
-  slot
+  var later_runs = u16(0)
+  for start in @starts { later_runs += u16(start > offset) }
+  @last_slot - later_runs
 }
 
 // Returns the highest rank in a range that isn't empty.
@@ -111,7 +112,7 @@ inline fn Page.totals_of_runs(self, first: Slot, end: Slot) -> Totals {
   var sum = 0, numbers = u16(0), infinities = u16(0), minus_infinities = u16(0)
   for slot in first..end {
     (value, length) = (@values[slot], @starts[slot + 1] - @starts[slot])
-    sum += totals.units_of(value) * length
+    sum += Int(i32(totals.significand_of(value)) * i32(length)) << totals.scale_of(value)
     numbers += if totals.is_number(value) { length } else { 0 }
     infinities += if totals.is_infinity(value) { length } else { 0 }
     minus_infinities += if totals.is_minus_infinity(value) { length } else { 0 }

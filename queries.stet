@@ -7,13 +7,13 @@ pub fn Chromosome.maximum(self, from: Int, to: Int) -> F16? fails BadRange {
   @check_range(from, to)
   if from == to { return none }
   (first, last) = @pages_of(from, to)
-  (head, head_start) = (@pages[first], @page_starts[first])
+  (head, head_start) = (@pages[first], @starts.all[first])
   if first == last {
     return ranks.number_of(head.highest(from - head_start, to - head_start))
   }
 
   in_head = head.highest(from - head_start, head.length)
-  in_tail = @pages[last].highest(0, to - @page_starts[last])
+  in_tail = @pages[last].highest(0, to - @starts.all[last])
   ranks.number_of(max(max(in_head, @peaks.highest(first + 1, last)), in_tail))
 }
 
@@ -24,12 +24,13 @@ fn Chromosome.totals(self, from: Int, to: Int) -> Totals fails BadRange {
   @check_range(from, to)
   if from == to { return Totals {} }
   (first, last) = @pages_of(from, to)
-  (head, head_start) = (@pages[first], @page_starts[first])
+  (head, head_start) = (@pages[first], @starts.all[first])
   if first == last { return head.totals(from - head_start, to - head_start) }
 
+  between = @running_totals[last - 1].minus(@running_totals[first])
   in_head = head.totals(from - head_start, head.length)
-  in_tail = @pages[last].totals(0, to - @page_starts[last])
-  in_head.plus(@running_totals[last - 1].minus(@running_totals[first])).plus(in_tail)
+  in_tail = @pages[last].totals(0, to - @starts.all[last])
+  in_head.plus(between).plus(in_tail)
 }
 
 // Counts the bases in a range whose value is greater than a threshold.
@@ -37,9 +38,9 @@ pub fn Chromosome.count_above(self, from: Int, to: Int, threshold: F16) -> Bases
   @check_range(from, to)
   if from == to { return 0 }
   bar = ranks.bar_for(threshold)
-  var count = 0, at = from, index = @page_at(from)
+  var count = 0, at = from, index = @starts.index_at(from)
   while at < to {
-    (start, end) = (@page_starts[index], min(@page_end(index), to))
+    (start, end) = (@starts.all[index], min(@page_end(index), to))
     count += match @side_of_page(index, bar) {
       :over => end - at
       :not_over => 0
@@ -61,7 +62,13 @@ inline fn Chromosome.side_of_page(self, index: Size, bar: Rank) -> Side {
   if @peaks.ranks[index] <= bar { :not_over } else { :unknown }
 }
 
-// Returns the indexes of the first and last pages of a range that isn't empty.
+// Returns the indexes of the first and last pages of a range that isn't empty, and starts to load
+// those pages, since a query on a large track spends most of its time waiting for memory.
 inline fn Chromosome.pages_of(self, from: Bases, to: Bases) -> (Size, Size) {
-  (@page_at(from), @page_at(to - 1))
+  first = @starts.index_at(from)
+  @pages.prefetch(first)
+  if to <= @page_end(first) { return (first, first) }
+  last = @starts.index_at(to - 1)
+  @pages.prefetch(last)
+  (first, last)
 }

@@ -16,20 +16,23 @@ pub data Totals {
   minus_infinities: Int = 0,
 }
 
-pub type Units = Int where -(1 << 40) < it < 1 << 40
+// A finite value is `significand_of(value) << scale_of(value)` units. Any other counts as 0 units.
+pub inline fn significand_of(value: F16) -> i16 {
+  claim -0x800 < result < 0x800
 
-// Returns a finite value in units, and 0 for any other.
-pub inline fn units_of(value: F16) -> Units {
-  bits = Int(value.bits())
-  (exponent, fraction) = ((bits >> 10) & 31, bits & 0x3ff)
-  magnitude = match exponent {
-    0 => fraction
-    31 => 0
-    else => (fraction + 0x400) << (exponent - 1)
+  (exponent, fraction) = (value.bits() & 0x7c00, i16(value.bits() & 0x3ff))
+  magnitude = if exponent == 0x7c00 {
+    0
+  } else if exponent == 0 {
+    fraction
+  } else {
+    fraction + 0x400
   }
 
-  if bits >= 0x8000 { -magnitude } else { magnitude }
+  if value.bits() >= 0x8000 { -magnitude } else { magnitude }
 }
+
+pub inline fn scale_of(value: F16) -> u16 { min(max((value.bits() >> 10) & 31, 1), 30) - 1 }
 
 pub inline fn is_number(value: F16) -> Bool { value.bits() & 0x7fff <= 0x7c00 }
 pub inline fn is_infinity(value: F16) -> Bool { value.bits() == 0x7c00 }
@@ -37,7 +40,7 @@ pub inline fn is_minus_infinity(value: F16) -> Bool { value.bits() == 0xfc00 }
 
 pub inline fn Totals.of_run(value: F16, length: Int) -> Totals {
   Totals {
-    sum: i128(units_of(value)) * length,
+    sum: i128(Int(significand_of(value)) << scale_of(value)) * length,
     numbers: if is_number(value) { length } else { 0 },
     infinities: if is_infinity(value) { length } else { 0 },
     minus_infinities: if is_minus_infinity(value) { length } else { 0 },

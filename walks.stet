@@ -19,8 +19,8 @@ pub fn Chromosome.runs(self, from: Int, to: Int) -> Runs fails BadRange {
     return Runs { chromosome: self, at: from, to, index: 0, slot: 0 }
   }
 
-  index = @page_at(from)
-  slot = @pages[index].slot_at(from - @page_starts[index])
+  index = @starts.index_at(from)
+  slot = @pages[index].slot_at(from - @starts.all[index])
   Runs { chromosome: self, at: from, to, index, slot }
 }
 
@@ -28,7 +28,7 @@ pub Runs is Iterator {
   inline fn next(edit self) -> Run? {
     if @at == @to { return none }
     page = @chromosome.pages[@index]
-    end = @chromosome.page_starts[@index] + page.run_end(@slot)
+    end = @chromosome.starts.all[@index] + page.run_end(@slot)
     run = Run { from: @at, to: min(end, @to), value: page.values[@slot] }
     @at = run.to
     if @slot < page.last_slot {
@@ -69,7 +69,7 @@ simd fn Runs.skip_to(edit self, bar: Rank, is_over: Bool) {
     page = @chromosome.pages[@index]
     if @chromosome.side_of_page(@index, bar) != other_side
         and page.find_run(@slot, bar, is_over) is some(slot) {
-      run_start = @chromosome.page_starts[@index] + page.run_start(slot)
+      run_start = @chromosome.starts.all[@index] + page.run_start(slot)
       @at = min(max(@at, run_start), @to)
       @slot = slot
       return

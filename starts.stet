@@ -1,0 +1,25 @@
+// The positions at which a chromosome's pages start, with a search for the page that covers a base.
+import ./page { Bases }
+
+const group_size = 64
+
+pub type Starts {
+  pub readonly all: List<Bases>,
+
+  // The first of each group. A binary search of `all` would wait for memory at most of its steps,
+  // but this list is small enough to stay in the cache.
+  of_groups: List<Bases>,
+}
+
+pub fn Starts.new() -> Starts { Starts { all: [], of_groups: [] } }
+
+pub fn Starts.push(edit self, start: Bases) {
+  if @all.size % group_size == 0 { @of_groups.push(start) }
+  @all.push(start)
+}
+
+// Returns the index of the last start that's at or before a base.
+pub simd fn Starts.index_at(self, base: Bases) -> Size {
+  first = (@of_groups.partition_point(start => start <= base) - 1) * group_size
+  first + @all[first..min(first + group_size, @all.size)].count(start => start <= base) - 1
+}
