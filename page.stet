@@ -4,6 +4,7 @@
 // where the next run starts, or at the page's end. So runs can't overlap or leave a gap, and a
 // page's last run can be of any length. All positions in this module are relative to the page.
 import half { F16 }
+import ./model { repeated }
 import ./ranks { Rank, rank_of }
 import ./totals { Totals }
 
@@ -15,22 +16,61 @@ pub type Bases = Int where it >= 0
 // Where a run is stored in its page.
 pub type Slot = Int where 0 <= it < capacity
 
-// The starts after the last slot are 0, so that `slot_at` can read them all.
 pub type Page {
   pub readonly length: Bases,
   pub readonly last_slot: Slot,
   starts: [u16; capacity],
   pub readonly values: [F16; capacity],
+
+  // The value of each base, for proofs.
+  pub readonly bases: ProofOnly<List<F16>>,
+}
+  // The runs start at 0, and each has at least one base.
+  claim @bases.size == @length and @starts[0] == 0 and @starts[@last_slot] < @length
+  claim every later in 0..@last_slot + 1 {
+    every slot in 0..later { @starts[slot] < @starts[later] }
+  }
+
+  // The unused starts are 0, so that `slot_at` can read them all.
+  claim every slot in @last_slot + 1..capacity { @starts[slot] == 0 }
+
+  // Neighboring runs differ, and each has the value of all of its bases.
+  claim every slot in 0..@last_slot { @values[slot] != @values[slot + 1] }
+  claim every slot in 0..@last_slot {
+    every base in Int(@starts[slot])..Int(@starts[slot + 1]) { @bases[base] == @values[slot] }
+  }
+  claim every base in Int(@starts[@last_slot])..@length { @bases[base] == @values[@last_slot] }
+
+pub Page is Equal {
+  fn equals(self, other: Page) -> Bool {
+    @length == other.length and @starts == other.starts and @values == other.values
+  }
 }
 
 // Returns a page that has one run.
 pub fn Page.new(value: F16, length: Bases) -> Page {
-  Page { length, last_slot: 0, starts: [0; capacity], values: [value; capacity] }
+  proved require length > 0
+  claim result.bases == repeated(value, length)
+
+  Page {
+    length,
+    last_slot: 0,
+    starts: [0; capacity],
+    values: [value; capacity],
+    bases: proof_only(repeated(value, length)),
+  }
 }
 
 // Lengthens the last run if it has the same bits, and otherwise starts a run. Returns false, and
 // changes nothing, if that run needs a new page.
 pub inline fn Page.try_append(edit self, value: F16, length: Bases) -> Bool {
+  proved require length > 0
+  claim if result {
+    @bases == old @bases + repeated(value, length) and @values[0] == old @values[0]
+  } else {
+    identical(self, old self) and value != @values[@last_slot]
+  }
+
   if value != @values[@last_slot] {
     if @last_slot == capacity - 1 { return false }
     start = u16.of(@length) else return false
@@ -40,6 +80,7 @@ pub inline fn Page.try_append(edit self, value: F16, length: Bases) -> Bool {
   }
 
   @length += length
+  @bases = proof_only(@bases + repeated(value, length))
   true
 }
 
@@ -52,16 +93,30 @@ pub inline fn Page.run_end(self, slot: Slot) -> Bases {
 
 // Returns the slot of the run that covers a base.
 pub simd fn Page.slot_at(self, base: Bases) -> Slot {
+  proved require base < @length
+  claim result <= @last_slot and @run_start(result) <= base < @run_end(result)
+  claim @values[result] == @bases[base]
+
   offset = u16.of(base) else return @last_slot
 
   // Unlike a binary search, a count is vectorized and reads its cache lines side by side.
   var later_runs = u16(0)
-  for start in @starts { later_runs += u16(start > offset) }
+  for slot, start in @starts {
+    invariant later_runs <= max(min(slot - 1, @last_slot), 0)
+    invariant every earlier in 0..min(slot, @last_slot + 1) {
+      (@starts[earlier] > offset) == (earlier >= min(slot, @last_slot + 1) - later_runs)
+    }
+
+    later_runs += u16(start > offset)
+  }
+
   @last_slot - later_runs
 }
 
 // Returns the highest rank in a range that isn't empty.
 pub simd fn Page.highest(self, from: Bases, to: Bases) -> Rank {
+  proved require from < to <= @length
+
   var highest: Rank = 0
   for slot in @slot_at(from)..@slot_at(to - 1) + 1 {
     highest = max(highest, rank_of(@values[slot]))
@@ -79,6 +134,8 @@ pub simd fn Page.lowest(self) -> Rank {
 
 // Counts the bases whose rank is over `bar`, in a range that isn't empty.
 pub simd fn Page.count_over(self, from: Bases, to: Bases, bar: Rank) -> Bases {
+  proved require from < to <= @length
+
   (first, last) = (@slot_at(from), @slot_at(to - 1))
   var in_runs = u16(0)
   for slot in first..last {
@@ -101,6 +158,8 @@ pub inline fn Page.find_run(self, first: Slot, bar: Rank, is_over: Bool) -> Slot
 
 // Returns the totals of a range that isn't empty.
 pub simd fn Page.totals(self, from: Bases, to: Bases) -> Totals {
+  proved require from < to <= @length
+
   (first, last) = (@slot_at(from), @slot_at(to - 1))
   @totals_of_runs(first, last)
     .minus(Totals.of_run(@values[first], from - @starts[first]))

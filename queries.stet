@@ -40,6 +40,9 @@ pub fn Chromosome.count_above(self, from: Int, to: Int, threshold: F16) -> Bases
   bar = ranks.bar_for(threshold)
   var count = 0, at = from, index = @starts.index_at(from)
   while at < to {
+    invariant from <= at <= to
+    invariant at == to or (index < @pages.size and @starts.all[index] <= at < @page_end(index))
+
     (start, end) = (@starts.all[index], min(@page_end(index), to))
     count += match @side_of_page(index, bar) {
       :over => end - at
@@ -65,6 +68,11 @@ inline fn Chromosome.side_of_page(self, index: Size, bar: Rank) -> Side {
 // Returns the indexes of the first and last pages of a range that isn't empty, and starts to load
 // those pages, since a query on a large track spends most of its time waiting for memory.
 inline fn Chromosome.pages_of(self, from: Bases, to: Bases) -> (Size, Size) {
+  proved require from < to <= @length
+  claim result.0 <= result.1 < @pages.size
+  claim @starts.all[result.0] <= from < @page_end(result.0)
+  claim @starts.all[result.1] < to <= @page_end(result.1)
+
   first = @starts.index_at(from)
   @pages.prefetch(first)
   if to <= @page_end(first) { return (first, first) }
