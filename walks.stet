@@ -4,16 +4,37 @@ part of chromosome
 // The bases `from..to`, which all have one value.
 pub data Run { from: Bases, to: Bases, value: F16 }
 
-// While there are bases left, `index` and `slot` are the page and the run that cover `at`.
-pub type Runs { chromosome: read Chromosome, at: Bases, to: Bases, index: Size, slot: Slot }
+// The runs of `at..to`, which is the part of a range that hasn't been visited yet.
+pub type Runs {
+  chromosome: read Chromosome,
+  pub readonly at: Bases,
+  pub readonly to: Bases,
+  index: Size,
+  slot: Slot,
+}
+  claim @at <= @to <= @chromosome.length
+  claim @at == @to or @chromosome.run_covers(@index, @slot, @at)
+
+spec fn Chromosome.run_covers(self, index: Size, slot: Slot, base: Int) -> Bool {
+  index < @pages.size
+    and slot <= @pages[index].last_slot
+    and @pages[index].run_start(slot) <= base - @starts.all[index] < @pages[index].run_end(slot)
+}
 
 // Returns all of the chromosome's runs, in order.
 pub fn Chromosome.all_runs(self) -> Runs {
+  claim identical(result.chromosome, self) and result.at == 0 and result.to == @length
+
   Runs { chromosome: self, at: 0, to: @length, index: 0, slot: 0 }
 }
 
 // Returns the runs in a range, in order. The first and the last are cut to fit the range.
 pub fn Chromosome.runs(self, from: Int, to: Int) -> Runs fails BadRange {
+  claim succeeds == (0 <= from <= to <= @length)
+  claim if succeeds {
+    identical(result.chromosome, self) and result.at == from and result.to == to
+  }
+
   @check_range(from, to)
   if from == to {
     return Runs { chromosome: self, at: from, to, index: 0, slot: 0 }
@@ -26,6 +47,20 @@ pub fn Chromosome.runs(self, from: Int, to: Int) -> Runs fails BadRange {
 
 pub Runs is Iterator {
   inline fn next(edit self) -> Run? {
+    spec bases = (old @chromosome).bases
+
+    claim identical(@chromosome, old @chromosome) and @to == old @to
+    claim (result is none) == (old @at == @to)
+
+    // Each run starts where the last one ended, and goes on for as long as the bits stay the same.
+    claim if result is some(run) {
+      old @at == run.from < run.to == @at
+        and (every base in run.from..run.to { bases[base] == run.value })
+        and (run.to == @to or bases[run.to] != run.value)
+    } else {
+      @at == old @at
+    }
+
     if @at == @to { return none }
     page = @chromosome.pages[@index]
     end = @chromosome.starts.all[@index] + page.run_end(@slot)
@@ -50,6 +85,8 @@ pub type Spans { rest: Runs, bar: Rank }
 // Returns each stretch of bases in a range whose values are greater than a threshold, in order. The
 // stretches are as long as the range allows, so no two of them touch.
 pub fn Chromosome.spans_above(self, from: Int, to: Int, threshold: F16) -> Spans fails BadRange {
+  claim succeeds == (0 <= from <= to <= @length)
+
   Spans { rest: @runs(from, to), bar: ranks.bar_for(threshold) }
 }
 
@@ -66,6 +103,9 @@ pub Spans is Iterator {
 simd fn Runs.skip_to(edit self, bar: Rank, is_over: Bool) {
   other_side: Side = if is_over { :not_over } else { :over }
   while @at < @to {
+    invariant identical(@chromosome, old @chromosome) and @to == old @to and old @at <= @at <= @to
+    invariant @at == @to or @chromosome.run_covers(@index, @slot, @at)
+
     page = @chromosome.pages[@index]
     if @chromosome.side_of_page(@index, bar) != other_side
         and page.find_run(@slot, bar, is_over) is some(slot) {
