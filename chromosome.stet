@@ -1,16 +1,16 @@
 // One chromosome's coverage, as a list of pages of runs.
 //
 // A range is `from` and `to`. As in a BED file, bases count from 0 and `to` isn't included.
-part queries, walks
+part plain, queries, walks
 
 import half { F16 }
 import masks
-import ./model { repeated }
+import ./model { highest_rank, repeated }
 import ./page { Bases, Page, Slot }
-import ./peaks { Peaks }
+import ./peaks { Peaks, peak_of }
 import ./ranks { Rank }
 import ./starts { Starts }
-import ./totals { Totals }
+import ./totals { Totals, is_number }
 
 pub type Chromosome {
   pub readonly length: Bases,
@@ -44,6 +44,12 @@ pub type Chromosome {
   // No run is split between two pages.
   claim every index in 1..@pages.size {
     @bases[@starts.all[index] - 1] != @bases[@starts.all[index]]
+  }
+
+  // What's kept about each closed page is true of its bases.
+  claim @peaks.ranks.size == max(@pages.size - 1, 0)
+  claim every index in 0..@peaks.ranks.size {
+    @peaks.ranks[index] == highest_rank(@pages[index].bases)
   }
 
 spec fn end_of(starts: [Bases], index: Int, length: Int) -> Int {

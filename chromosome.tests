@@ -105,3 +105,21 @@ test "a range that isn't inside the chromosome is refused" {
   expect chromosome.spans_above(from, to, zero) fails BadRange { length: 10, .. }
   expect chromosome.maximum(from, to) fails BadRange { length: 10, .. }
 }
+
+// The proofs rest on this test. Both orders are transitive, so it's enough to compare neighbors.
+test "is_greater is the order of floats" {
+  (numbers, nans) = (
+    all_halves().filter(value => not value.to_f32().is_nan()),
+    all_halves().filter(value => value.to_f32().is_nan()),
+  )
+  in_order = numbers.sorted_by(value => value.to_f32())
+  for at in 1..in_order.size {
+    (lower, higher) = (in_order[at - 1], in_order[at])
+    expect is_greater(higher, lower) == (higher.to_f32() > lower.to_f32())
+    expect not is_greater(lower, higher)
+  }
+
+  expect numbers.all(is_number) and not nans.any(is_number)
+}
+
+fn all_halves() -> List<F16> { List.filled_by(0x1_0000, bits => F16.from_bits(u16(bits))) }

@@ -1,6 +1,7 @@
 // The terms in which claims describe a plain list that has a value for each base. None of this
 // runs.
 import half { F16 }
+import ./ranks { Rank, rank_of }
 
 // A list of `count` bases that all have one value.
 pub spec fn repeated(value: F16, count: Int) -> [F16] {
@@ -9,4 +10,29 @@ pub spec fn repeated(value: F16, count: Int) -> [F16] {
   claim every base in 0..count { result[base] == value }
 
   if count == 0 { [] } else { repeated(value, count - 1) + [value] }
+}
+
+// The highest rank among some bases, or 0 if there are none.
+pub spec fn highest_rank(bases: [F16]) -> Rank {
+  claim every value in bases { rank_of(value) <= result }
+
+  last = bases.last() else return 0
+  max(highest_rank(bases[..bases.size - 1]), rank_of(last))
+}
+
+pub proof fn highest_rank_splits(bases: [F16], from: Int, middle: Int, to: Int) {
+  require 0 <= from <= middle <= to <= bases.size
+  claim highest_rank(bases[from..to])
+    == max(highest_rank(bases[from..middle]), highest_rank(bases[middle..to]))
+  decreases to - middle
+
+  if middle < to { highest_rank_splits(bases, from, middle, to - 1) }
+}
+
+pub proof fn highest_rank_of_run(bases: [F16], from: Int, to: Int, value: F16) {
+  require 0 <= from < to <= bases.size, every base in from..to { bases[base] == value }
+  claim highest_rank(bases[from..to]) == rank_of(value)
+  decreases to - from
+
+  if from + 1 < to { highest_rank_of_run(bases, from, to - 1, value) }
 }

@@ -4,7 +4,7 @@
 // where the next run starts, or at the page's end. So runs can't overlap or leave a gap, and a
 // page's last run can be of any length. All positions in this module are relative to the page.
 import half { F16 }
-import ./model { repeated }
+import ./model { highest_rank, repeated }
 import ./ranks { Rank, rank_of }
 import ./totals { Totals }
 
@@ -116,9 +116,20 @@ pub simd fn Page.slot_at(self, base: Bases) -> Slot {
 // Returns the highest rank in a range that isn't empty.
 pub simd fn Page.highest(self, from: Bases, to: Bases) -> Rank {
   proved require from < to <= @length
+  claim result == highest_rank(@bases[from..to])
 
   var highest: Rank = 0
-  for slot in @slot_at(from)..@slot_at(to - 1) + 1 {
+  spec var done = from
+  (first, last) = (@slot_at(from), @slot_at(to - 1))
+  for slot in first..last + 1 {
+    invariant done
+      == if slot == first { from } else if slot > last { to } else { Int(@starts[slot]) }
+    invariant from <= done <= to and highest == highest_rank(@bases[from..done])
+
+    spec end = min(@run_end(slot), to)
+    proof model.highest_rank_of_run(@bases, done, end, @values[slot])
+    proof model.highest_rank_splits(@bases, from, done, end)
+    spec done = end
     highest = max(highest, rank_of(@values[slot]))
   }
 

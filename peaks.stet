@@ -10,10 +10,24 @@ pub type Peaks {
   // The highest rank of each full group, once there is one.
   groups: Box<Peaks>? = none,
 }
+  claim (@groups is none) == (@ranks.size < group_size)
+  claim if @groups is some(groups) {
+    groups.ranks.size == @ranks.size / group_size and every group in 0..groups.ranks.size {
+      groups.ranks[group] == peak_of(@ranks[group * group_size..(group + 1) * group_size])
+    }
+  }
+
+// The highest of some ranks, or 0 if there are none.
+pub spec fn peak_of(ranks: [Rank]) -> Rank {
+  last = ranks.last() else return 0
+  max(peak_of(ranks[..ranks.size - 1]), last)
+}
 
 pub fn Peaks.new() -> Peaks { Peaks {} }
 
 pub fn Peaks.push(edit self, rank: Rank) {
+  claim @ranks == old @ranks + [rank]
+
   @ranks.push(rank)
   if @ranks.size % group_size != 0 { return }
   peak = highest_of(@ranks[@ranks.size - group_size..])
@@ -27,19 +41,61 @@ pub fn Peaks.push(edit self, rank: Rank) {
 // Returns the highest rank in a range, or 0 if it's empty.
 pub fn Peaks.highest(self, from: Size, to: Size) -> Rank {
   require from <= to <= @ranks.size
+  claim result == peak_of(@ranks[from..to])
 
-  (first_group, end_group) = (from.ceil_div(group_size), to / group_size)
-  if first_group < end_group and @groups is some(groups) {
-    before = highest_of(@ranks[from..first_group * group_size])
-    after = highest_of(@ranks[end_group * group_size..to])
-    max(max(before, groups.highest(first_group, end_group)), after)
-  } else {
-    highest_of(@ranks[from..to])
+  // Each level covers the ends of the range, and leaves the whole groups between to the next one.
+  var level: read Peaks = self, start = from, end = to, highest: Rank = 0
+  while level.groups is some(groups) {
+    invariant start <= end <= level.ranks.size
+    invariant max(highest, peak_of(level.ranks[start..end])) == peak_of(@ranks[from..to])
+    decreases end
+
+    (first_group, end_group) = (start.ceil_div(group_size), end / group_size)
+    if first_group >= end_group { break }
+    proof groups_have_the_peak(level.ranks, groups.ranks, first_group, end_group)
+    proof peak_splits(level.ranks, start, first_group * group_size, end_group * group_size)
+    proof peak_splits(level.ranks, start, end_group * group_size, end)
+    highest = max(highest, highest_of(level.ranks[start..first_group * group_size]))
+    highest = max(highest, highest_of(level.ranks[end_group * group_size..end]))
+    level = groups
+    (start, end) = (first_group, end_group)
   }
+
+  max(highest, highest_of(level.ranks[start..end]))
 }
 
 simd fn highest_of(ranks: [Rank]) -> Rank {
+  claim result == peak_of(ranks)
+
   var highest: Rank = 0
-  for rank in ranks { highest = max(highest, rank) }
+  for at, rank in ranks {
+    invariant highest == peak_of(ranks[..at])
+
+    highest = max(highest, rank)
+  }
+
   highest
+}
+
+proof fn peak_splits(ranks: [Rank], from: Int, middle: Int, to: Int) {
+  require 0 <= from <= middle <= to <= ranks.size
+  claim peak_of(ranks[from..to]) == max(peak_of(ranks[from..middle]), peak_of(ranks[middle..to]))
+  decreases to - middle
+
+  if middle < to { peak_splits(ranks, from, middle, to - 1) }
+}
+
+proof fn groups_have_the_peak(ranks: [Rank], groups: [Rank], first: Int, end: Int) {
+  require 0 <= first <= end <= groups.size, groups.size * group_size <= ranks.size
+  require every group in 0..groups.size {
+    groups[group] == peak_of(ranks[group * group_size..(group + 1) * group_size])
+  }
+
+  claim peak_of(groups[first..end]) == peak_of(ranks[first * group_size..end * group_size])
+  decreases end - first
+
+  if first < end {
+    groups_have_the_peak(ranks, groups, first, end - 1)
+    peak_splits(ranks, first * group_size, (end - 1) * group_size, end * group_size)
+  }
 }

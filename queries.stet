@@ -4,17 +4,34 @@ part of chromosome
 
 // Returns the largest value in a range, or none if it's empty or all NaN. 0 is larger than -0.
 pub fn Chromosome.maximum(self, from: Int, to: Int) -> F16? fails BadRange {
+  claim same as Chromosome.plain_maximum
+
   @check_range(from, to)
-  if from == to { return none }
+
+  // After each base, the plain scan holds the number that has the highest rank so far.
+  prove every end in from..to + 1 {
+    Chromosome.plain_maximum.after(end - from).best
+      == ranks.number_of(highest_rank(@bases[from..end]))
+  }
+
+  ranks.number_of(@highest(from, to))
+}
+
+fn Chromosome.highest(self, from: Bases, to: Bases) -> Rank {
+  proved require from <= to <= @length
+  claim result == highest_rank(@bases[from..to])
+
+  if from == to { return 0 }
   (first, last) = @pages_of(from, to)
   (head, head_start) = (@pages[first], @starts.all[first])
-  if first == last {
-    return ranks.number_of(head.highest(from - head_start, to - head_start))
-  }
+  if first == last { return head.highest(from - head_start, to - head_start) }
 
   in_head = head.highest(from - head_start, head.length)
   in_tail = @pages[last].highest(0, to - @starts.all[last])
-  ranks.number_of(max(max(in_head, @peaks.highest(first + 1, last)), in_tail))
+  proof pages_have_the_peak(self, first + 1, last)
+  proof model.highest_rank_splits(@bases, from, @starts.all[first + 1], @starts.all[last])
+  proof model.highest_rank_splits(@bases, from, @starts.all[last], to)
+  max(max(in_head, @peaks.highest(first + 1, last)), in_tail)
 }
 
 // Returns the mean of a range's values, leaving out NaNs, or none if it's empty or all NaN.
@@ -79,4 +96,20 @@ inline fn Chromosome.pages_of(self, from: Bases, to: Bases) -> (Size, Size) {
   last = @starts.index_at(to - 1)
   @pages.prefetch(last)
   (first, last)
+}
+
+proof fn pages_have_the_peak(chromosome: Chromosome, first: Int, end: Int) {
+  spec starts = chromosome.starts.all
+
+  require 0 <= first <= end < chromosome.pages.size
+
+  claim peak_of(chromosome.peaks.ranks[first..end])
+    == highest_rank(chromosome.bases[starts[first]..starts[end]])
+
+  decreases end - first
+
+  if first < end {
+    pages_have_the_peak(chromosome, first, end - 1)
+    model.highest_rank_splits(chromosome.bases, starts[first], starts[end - 1], starts[end])
+  }
 }
