@@ -8,7 +8,7 @@ import masks
 import ./model { highest_rank, repeated }
 import ./page { Bases, Page, Slot }
 import ./peaks { Peaks, peak_of }
-import ./ranks { Rank }
+import ./ranks { Rank, rank_of }
 import ./starts { Starts }
 import ./totals { Totals, is_number }
 
@@ -47,9 +47,12 @@ pub type Chromosome {
   }
 
   // What's kept about each closed page is true of its bases.
-  claim @peaks.ranks.size == max(@pages.size - 1, 0)
+  claim @peaks.ranks.size == @floors.size == max(@pages.size - 1, 0)
   claim every index in 0..@peaks.ranks.size {
     @peaks.ranks[index] == highest_rank(@pages[index].bases)
+  }
+  claim every index in 0..@floors.size {
+    every value in @pages[index].bases { @floors[index] <= rank_of(value) }
   }
 
 spec fn end_of(starts: [Bases], index: Int, length: Int) -> Int {

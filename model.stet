@@ -36,3 +36,23 @@ pub proof fn highest_rank_of_run(bases: [F16], from: Int, to: Int, value: F16) {
 
   if from + 1 < to { highest_rank_of_run(bases, from, to - 1, value) }
 }
+
+// How many of some bases have a rank that's over `bar`.
+pub spec fn count_over(bases: [F16], bar: Rank) -> Int {
+  bases.count(value => rank_of(value) > bar)
+}
+
+pub proof fn count_over_splits(bases: [F16], from: Int, middle: Int, to: Int, bar: Rank) {
+  require 0 <= from <= middle <= to <= bases.size
+  claim count_over(bases[from..to], bar)
+    == count_over(bases[from..middle], bar) + count_over(bases[middle..to], bar)
+}
+
+pub proof fn count_over_run(bases: [F16], from: Int, to: Int, bar: Rank, is_over: Bool) {
+  require 0 <= from <= to <= bases.size,
+    every base in from..to { (rank_of(bases[base]) > bar) == is_over }
+  claim count_over(bases[from..to], bar) == if is_over { to - from } else { 0 }
+  decreases to - from
+
+  if from < to { count_over_run(bases, from, to - 1, bar, is_over) }
+}

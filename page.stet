@@ -138,21 +138,46 @@ pub simd fn Page.highest(self, from: Bases, to: Bases) -> Rank {
 
 // Returns the lowest rank in the page.
 pub simd fn Page.lowest(self) -> Rank {
+  claim every value in @bases { result <= rank_of(value) }
+
   var lowest = Rank.max_value()
-  for slot in 0..@last_slot + 1 { lowest = min(lowest, rank_of(@values[slot])) }
+  for slot in 0..@last_slot + 1 {
+    invariant every base in 0..if slot > @last_slot { @length } else { Int(@starts[slot]) } {
+      lowest <= rank_of(@bases[base])
+    }
+
+    lowest = min(lowest, rank_of(@values[slot]))
+  }
+
   lowest
 }
 
 // Counts the bases whose rank is over `bar`, in a range that isn't empty.
 pub simd fn Page.count_over(self, from: Bases, to: Bases, bar: Rank) -> Bases {
   proved require from < to <= @length
+  claim result == model.count_over(@bases[from..to], bar)
 
   (first, last) = (@slot_at(from), @slot_at(to - 1))
   var in_runs = u16(0)
   for slot in first..last {
+    invariant in_runs == model.count_over(@bases[@starts[first]..@starts[slot]], bar)
+    invariant in_runs <= @starts[slot]
+
+    proof model.count_over_run(
+      @bases,
+      @starts[slot],
+      @starts[slot + 1],
+      bar,
+      rank_of(@values[slot]) > bar,
+    )
+    proof model.count_over_splits(@bases, @starts[first], @starts[slot], @starts[slot + 1], bar)
     in_runs += if rank_of(@values[slot]) > bar { @starts[slot + 1] - @starts[slot] } else { 0 }
   }
 
+  proof model.count_over_run(@bases, @starts[first], from, bar, rank_of(@values[first]) > bar)
+  proof model.count_over_run(@bases, @starts[last], to, bar, rank_of(@values[last]) > bar)
+  proof model.count_over_splits(@bases, @starts[first], from, to, bar)
+  proof model.count_over_splits(@bases, @starts[first], @starts[last], to, bar)
   before_from = if rank_of(@values[first]) > bar { from - @starts[first] } else { 0 }
   in_last_run = if rank_of(@values[last]) > bar { to - @starts[last] } else { 0 }
   in_runs - before_from + in_last_run
@@ -160,7 +185,28 @@ pub simd fn Page.count_over(self, from: Bases, to: Bases, bar: Rank) -> Bases {
 
 // Returns the first run from `first` on whose rank is over `bar`, or isn't, as `is_over` says.
 pub inline fn Page.find_run(self, first: Slot, bar: Rank, is_over: Bool) -> Slot? {
+  proved require first <= @last_slot
+  claim if result is some(slot) {
+    first <= slot <= @last_slot and (rank_of(@values[slot]) > bar) == is_over
+  }
+
+  claim every base in @run_start(first)..if result is some(slot) {
+    @run_start(slot)
+  } else {
+    @length
+  } {
+    (rank_of(@bases[base]) > bar) != is_over
+  }
+
   for slot in first..@last_slot + 1 {
+    invariant every base in @run_start(first)..if slot > @last_slot {
+      @length
+    } else {
+      @run_start(slot)
+    } {
+      (rank_of(@bases[base]) > bar) != is_over
+    }
+
     if (rank_of(@values[slot]) > bar) == is_over { return slot }
   }
 

@@ -13,6 +13,16 @@ fn Chromosome.plain_maximum(self, from: Int, to: Int) -> F16? fails BadRange {
   best
 }
 
+fn Chromosome.plain_count_above(self, from: Int, to: Int, threshold: F16) -> Int fails BadRange {
+  @check_range(from, to)
+  var count = 0
+  for base in from..to {
+    if is_greater(@value_at(base), threshold) { count += 1 }
+  }
+
+  count
+}
+
 fn Chromosome.value_at(self, base: Int) -> F16 { @get(base) else panic("the range was checked") }
 
 // Returns the larger of two numbers, where 0 is larger than -0.

@@ -51,13 +51,29 @@ fn Chromosome.totals(self, from: Int, to: Int) -> Totals fails BadRange {
 }
 
 // Counts the bases in a range whose value is greater than a threshold.
-pub fn Chromosome.count_above(self, from: Int, to: Int, threshold: F16) -> Bases fails BadRange {
+pub fn Chromosome.count_above(self, from: Int, to: Int, threshold: F16) -> Int fails BadRange {
+  claim same as Chromosome.plain_count_above
+
   @check_range(from, to)
-  if from == to { return 0 }
   bar = ranks.bar_for(threshold)
+
+  // After each base, the plain scan has counted the ranks so far that are over the bar.
+  proof bar_agrees(threshold)
+  prove every end in from..to + 1 {
+    Chromosome.plain_count_above.after(end - from).count == model.count_over(@bases[from..end], bar)
+  }
+
+  @count_over(from, to, bar)
+}
+
+fn Chromosome.count_over(self, from: Bases, to: Bases, bar: Rank) -> Bases {
+  proved require from <= to <= @length
+  claim result == model.count_over(@bases[from..to], bar)
+
+  if from == to { return 0 }
   var count = 0, at = from, index = @starts.index_at(from)
   while at < to {
-    invariant from <= at <= to
+    invariant from <= at <= to and count == model.count_over(@bases[from..at], bar)
     invariant at == to or (index < @pages.size and @starts.all[index] <= at < @page_end(index))
 
     (start, end) = (@starts.all[index], min(@page_end(index), to))
@@ -67,6 +83,7 @@ pub fn Chromosome.count_above(self, from: Int, to: Int, threshold: F16) -> Bases
       :unknown => @pages[index].count_over(at - start, end - start, bar)
     }
 
+    proof model.count_over_splits(@bases, from, at, end, bar)
     (at, index) = (end, index + 1)
   }
 
@@ -77,6 +94,13 @@ type Side = over | not_over | unknown
 
 // Says which side of a bar all of a page's ranks are on, if that's known without reading the page.
 inline fn Chromosome.side_of_page(self, index: Size, bar: Rank) -> Side {
+  proved require index < @pages.size
+  claim if result is not :unknown {
+    every base in @starts.all[index]..@page_end(index) {
+      (rank_of(@bases[base]) > bar) == (result is :over)
+    }
+  }
+
   if index >= @floors.size { return :unknown }
   if @floors[index] > bar { return :over }
   if @peaks.ranks[index] <= bar { :not_over } else { :unknown }
@@ -111,5 +135,11 @@ proof fn pages_have_the_peak(chromosome: Chromosome, first: Int, end: Int) {
   if first < end {
     pages_have_the_peak(chromosome, first, end - 1)
     model.highest_rank_splits(chromosome.bases, starts[first], starts[end - 1], starts[end])
+  }
+}
+
+proof fn bar_agrees(threshold: F16) {
+  claim every value: F16 {
+    (rank_of(value) > ranks.bar_for(threshold)) == is_greater(value, threshold)
   }
 }
