@@ -86,12 +86,38 @@ pub type Spans { rest: Runs, bar: Rank }
 // stretches are as long as the range allows, so no two of them touch.
 pub fn Chromosome.spans_above(self, from: Int, to: Int, threshold: F16) -> Spans fails BadRange {
   claim succeeds == (0 <= from <= to <= @length)
+  claim if succeeds {
+    identical(result.rest.chromosome, self)
+      and result.rest.at == from
+      and result.rest.to == to
+      and every value: F16 {
+        (rank_of(value) > result.bar) == is_greater(value, threshold)
+      }
+  }
 
+  proof bar_agrees(threshold)
   Spans { rest: @runs(from, to), bar: ranks.bar_for(threshold) }
 }
 
 pub Spans is Iterator {
   fn next(edit self) -> Span? {
+    spec bases = (old @rest).chromosome.bases
+
+    claim identical(@rest.chromosome, old @rest.chromosome)
+      and @rest.to == old @rest.to
+      and @bar == old @bar
+
+    // No base that's above the threshold is passed over, and a span goes on as far as it can.
+    claim if result is some(span) {
+      old @rest.at <= span.from < span.to == @rest.at
+        and (every base in old @rest.at..span.to {
+          (rank_of(bases[base]) > @bar) == (base >= span.from)
+        })
+        and (span.to == @rest.to or rank_of(bases[span.to]) <= @bar)
+    } else {
+      @rest.at == @rest.to and every base in old @rest.at..@rest.to { rank_of(bases[base]) <= @bar }
+    }
+
     @rest.skip_to(@bar, is_over: true)
     from = @rest.at
     @rest.skip_to(@bar, is_over: false)
@@ -101,10 +127,17 @@ pub Spans is Iterator {
 
 // Moves to the first base whose rank is over `bar`, or isn't, or else to the range's end.
 simd fn Runs.skip_to(edit self, bar: Rank, is_over: Bool) {
+  spec bases = (old @chromosome).bases
+
+  claim identical(@chromosome, old @chromosome) and @to == old @to and @at >= old @at
+  claim every base in old @at..@at { (rank_of(bases[base]) > bar) != is_over }
+  claim @at == @to or (rank_of(bases[@at]) > bar) == is_over
+
   other_side: Side = if is_over { :not_over } else { :over }
   while @at < @to {
     invariant identical(@chromosome, old @chromosome) and @to == old @to and old @at <= @at <= @to
     invariant @at == @to or @chromosome.run_covers(@index, @slot, @at)
+    invariant every base in old @at..@at { (rank_of(bases[base]) > bar) != is_over }
 
     page = @chromosome.pages[@index]
     if @chromosome.side_of_page(@index, bar) != other_side
