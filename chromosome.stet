@@ -5,7 +5,7 @@ part plain, queries, walks
 
 import half { F16 }
 import masks
-import ./model { highest_rank, repeated }
+import ./model { are_totals, highest_rank, repeated }
 import ./page { Bases, Page, Slot }
 import ./peaks { Peaks, peak_of }
 import ./ranks { Rank, rank_of }
@@ -47,12 +47,15 @@ pub type Chromosome {
   }
 
   // What's kept about each closed page is true of its bases.
-  claim @peaks.ranks.size == @floors.size == max(@pages.size - 1, 0)
+  claim @peaks.ranks.size == @floors.size == @running_totals.size == max(@pages.size - 1, 0)
   claim every index in 0..@peaks.ranks.size {
     @peaks.ranks[index] == highest_rank(@pages[index].bases)
   }
   claim every index in 0..@floors.size {
     every value in @pages[index].bases { @floors[index] <= rank_of(value) }
+  }
+  claim every index in 0..@running_totals.size {
+    are_totals(@running_totals[index], @bases[0..@starts.all[index + 1]])
   }
 
 spec fn end_of(starts: [Bases], index: Int, length: Int) -> Int {
@@ -170,6 +173,7 @@ fn Chromosome.append_page(edit self, value: F16, length: Bases) {
   if @pages.last() is some(closed) {
     @peaks.push(closed.highest(0, closed.length))
     @floors.push(closed.lowest())
+    proof model.totals_split(@bases, 0, @starts.all[@pages.size - 1], @length)
     earlier = @running_totals.last() else Totals {}
     @running_totals.push(earlier.plus(closed.totals(0, closed.length)))
   }

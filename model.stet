@@ -2,6 +2,7 @@
 // runs.
 import half { F16 }
 import ./ranks { Rank, rank_of }
+import ./totals { Totals }
 
 // A list of `count` bases that all have one value.
 pub spec fn repeated(value: F16, count: Int) -> [F16] {
@@ -55,4 +56,51 @@ pub proof fn count_over_run(bases: [F16], from: Int, to: Int, bar: Rank, is_over
   decreases to - from
 
   if from < to { count_over_run(bases, from, to - 1, bar, is_over) }
+}
+
+// Whether these are the totals of some bases.
+pub spec fn are_totals(these: Totals, bases: [F16]) -> Bool {
+  these.sum == sum_of_units(bases)
+    and these.numbers == bases.count(totals.is_number)
+    and these.infinities == bases.count(totals.is_infinity)
+    and these.minus_infinities == bases.count(totals.is_minus_infinity)
+}
+
+pub spec fn sum_of_units(bases: [F16]) -> Int {
+  claim -(1 << 40) * bases.size <= result <= (1 << 40) * bases.size
+
+  bases.sum(totals.units_of)
+}
+
+pub proof fn totals_split(bases: [F16], from: Int, middle: Int, to: Int) {
+  spec (whole, first, second) = (bases[from..to], bases[from..middle], bases[middle..to])
+
+  require 0 <= from <= middle <= to <= bases.size
+
+  claim sum_of_units(whole) == sum_of_units(first) + sum_of_units(second)
+  claim whole.count(totals.is_number)
+    == first.count(totals.is_number) + second.count(totals.is_number)
+  claim whole.count(totals.is_infinity)
+    == first.count(totals.is_infinity) + second.count(totals.is_infinity)
+  claim whole.count(totals.is_minus_infinity)
+    == first.count(totals.is_minus_infinity) + second.count(totals.is_minus_infinity)
+}
+
+pub proof fn totals_of_run(bases: [F16], from: Int, to: Int, value: F16) {
+  spec run = bases[from..to]
+
+  require 0 <= from <= to <= bases.size, every base in from..to { bases[base] == value }
+
+  claim sum_of_units(run) == totals.units_of(value) * (to - from)
+  claim run.count(totals.is_number) == if totals.is_number(value) { to - from } else { 0 }
+  claim run.count(totals.is_infinity) == if totals.is_infinity(value) { to - from } else { 0 }
+  claim run.count(totals.is_minus_infinity)
+    == if totals.is_minus_infinity(value) { to - from } else { 0 }
+
+  decreases to - from
+
+  if from < to {
+    totals_of_run(bases, from, to - 1, value)
+    totals_split(bases, from, to - 1, to)
+  }
 }

@@ -4,7 +4,7 @@
 // where the next run starts, or at the page's end. So runs can't overlap or leave a gap, and a
 // page's last run can be of any length. All positions in this module are relative to the page.
 import half { F16 }
-import ./model { highest_rank, repeated }
+import ./model { are_totals, highest_rank, repeated }
 import ./ranks { Rank, rank_of }
 import ./totals { Totals }
 
@@ -216,8 +216,14 @@ pub inline fn Page.find_run(self, first: Slot, bar: Rank, is_over: Bool) -> Slot
 // Returns the totals of a range that isn't empty.
 pub simd fn Page.totals(self, from: Bases, to: Bases) -> Totals {
   proved require from < to <= @length
+  claim are_totals(result, @bases[from..to])
+  claim never panics
 
   (first, last) = (@slot_at(from), @slot_at(to - 1))
+  proof model.totals_of_run(@bases, @starts[first], from, @values[first])
+  proof model.totals_of_run(@bases, @starts[last], to, @values[last])
+  proof model.totals_split(@bases, @starts[first], from, to)
+  proof model.totals_split(@bases, @starts[first], @starts[last], to)
   @totals_of_runs(first, last)
     .minus(Totals.of_run(@values[first], from - @starts[first]))
     .plus(Totals.of_run(@values[last], to - @starts[last]))
@@ -225,10 +231,22 @@ pub simd fn Page.totals(self, from: Bases, to: Bases) -> Totals {
 
 // Returns the totals of the runs `first..end`. Those have under 2^16 bases, so narrow sums will do.
 inline fn Page.totals_of_runs(self, first: Slot, end: Slot) -> Totals {
+  proved require first <= end <= @last_slot
+  claim are_totals(result, @bases[@starts[first]..@starts[end]])
+  claim never panics
+
   var sum = 0, numbers = u16(0), infinities = u16(0), minus_infinities = u16(0)
   for slot in first..end {
+    invariant sum == model.sum_of_units(@bases[@starts[first]..@starts[slot]])
+    invariant numbers == @bases[@starts[first]..@starts[slot]].count(totals.is_number)
+    invariant infinities == @bases[@starts[first]..@starts[slot]].count(totals.is_infinity)
+    invariant minus_infinities
+      == @bases[@starts[first]..@starts[slot]].count(totals.is_minus_infinity)
+
+    proof model.totals_of_run(@bases, @starts[slot], @starts[slot + 1], @values[slot])
+    proof model.totals_split(@bases, @starts[first], @starts[slot], @starts[slot + 1])
     (value, length) = (@values[slot], @starts[slot + 1] - @starts[slot])
-    sum += Int(i32(totals.significand_of(value)) * i32(length)) << totals.scale_of(value)
+    sum += totals.units_of_short_run(value, length)
     numbers += if totals.is_number(value) { length } else { 0 }
     infinities += if totals.is_infinity(value) { length } else { 0 }
     minus_infinities += if totals.is_minus_infinity(value) { length } else { 0 }

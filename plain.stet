@@ -13,6 +13,21 @@ fn Chromosome.plain_maximum(self, from: Int, to: Int) -> F16? fails BadRange {
   best
 }
 
+// The totals are exact, so the order in which bases are added doesn't matter.
+fn Chromosome.plain_mean(self, from: Int, to: Int) -> F64? fails BadRange {
+  claim never panics
+
+  @check_range(from, to)
+  var so_far = Totals {}
+  for base in from..to {
+    invariant are_totals(so_far, @bases[from..base])
+
+    so_far = so_far.plus(Totals.of_run(@value_at(base), 1))
+  }
+
+  so_far.mean()
+}
+
 fn Chromosome.plain_count_above(self, from: Int, to: Int, threshold: F16) -> Int fails BadRange {
   @check_range(from, to)
   var count = 0

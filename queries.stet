@@ -35,15 +35,32 @@ fn Chromosome.highest(self, from: Bases, to: Bases) -> Rank {
 }
 
 // Returns the mean of a range's values, leaving out NaNs, or none if it's empty or all NaN.
-pub fn Chromosome.mean(self, from: Int, to: Int) -> F64? fails BadRange { @totals(from, to).mean() }
+pub fn Chromosome.mean(self, from: Int, to: Int) -> F64? fails BadRange {
+  claim same as Chromosome.plain_mean
 
-fn Chromosome.totals(self, from: Int, to: Int) -> Totals fails BadRange {
   @check_range(from, to)
+
+  // After each base, the plain scan has the totals of the bases so far.
+  prove every end in from..to + 1 {
+    are_totals(Chromosome.plain_mean.after(end - from).so_far, @bases[from..end])
+  }
+
+  @totals(from, to).mean()
+}
+
+fn Chromosome.totals(self, from: Bases, to: Bases) -> Totals {
+  proved require from <= to <= @length
+  claim are_totals(result, @bases[from..to])
+  claim never panics
+
   if from == to { return Totals {} }
   (first, last) = @pages_of(from, to)
   (head, head_start) = (@pages[first], @starts.all[first])
   if first == last { return head.totals(from - head_start, to - head_start) }
 
+  proof model.totals_split(@bases, 0, @starts.all[first + 1], @starts.all[last])
+  proof model.totals_split(@bases, from, @starts.all[first + 1], @starts.all[last])
+  proof model.totals_split(@bases, from, @starts.all[last], to)
   between = @running_totals[last - 1].minus(@running_totals[first])
   in_head = head.totals(from - head_start, head.length)
   in_tail = @pages[last].totals(0, to - @starts.all[last])

@@ -34,13 +34,26 @@ pub inline fn significand_of(value: F16) -> i16 {
 
 pub inline fn scale_of(value: F16) -> u16 { min(max((value.bits() >> 10) & 31, 1), 30) - 1 }
 
+pub inline fn units_of(value: F16) -> Int {
+  claim -(1 << 40) < result < 1 << 40
+
+  Int(significand_of(value)) << scale_of(value)
+}
+
+// Returns `units_of(value) * length`. It multiplies first, in 32 bits, which vectors do quickly.
+pub inline fn units_of_short_run(value: F16, length: u16) -> Int {
+  claim result == units_of(value) * length by { cases scale_of(value) }
+
+  Int(i32(significand_of(value)) * i32(length)) << scale_of(value)
+}
+
 pub inline fn is_number(value: F16) -> Bool { value.bits() & 0x7fff <= 0x7c00 }
 pub inline fn is_infinity(value: F16) -> Bool { value.bits() == 0x7c00 }
 pub inline fn is_minus_infinity(value: F16) -> Bool { value.bits() == 0xfc00 }
 
 pub inline fn Totals.of_run(value: F16, length: Int) -> Totals {
   Totals {
-    sum: i128(Int(significand_of(value)) << scale_of(value)) * length,
+    sum: i128(units_of(value)) * length,
     numbers: if is_number(value) { length } else { 0 },
     infinities: if is_infinity(value) { length } else { 0 },
     minus_infinities: if is_minus_infinity(value) { length } else { 0 },
