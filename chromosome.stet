@@ -187,6 +187,8 @@ fn Chromosome.append_page(edit self, value: F16, length: Bases) {
 // Returns a base's value, or none if the chromosome has no such base. The first base is 0.
 pub fn Chromosome.get(self, base: Int) -> F16? {
   claim result == @bases.get(base)
+  claim never allocates
+  claim never frees
 
   if not (0 <= base < @length) { return none }
   index = @starts.index_at(base)

@@ -5,6 +5,8 @@ part of chromosome
 // Returns the largest value in a range, or none if it's empty or all NaN. 0 is larger than -0.
 pub fn Chromosome.maximum(self, from: Int, to: Int) -> F16? fails BadRange {
   claim same as Chromosome.plain_maximum
+  claim never allocates
+  claim never frees
 
   @check_range(from, to)
 
@@ -37,6 +39,8 @@ fn Chromosome.highest(self, from: Bases, to: Bases) -> Rank {
 // Returns the mean of a range's values, leaving out NaNs, or none if it's empty or all NaN.
 pub fn Chromosome.mean(self, from: Int, to: Int) -> F64? fails BadRange {
   claim same as Chromosome.plain_mean
+  claim never allocates
+  claim never frees
 
   @check_range(from, to)
 
@@ -70,6 +74,8 @@ fn Chromosome.totals(self, from: Bases, to: Bases) -> Totals {
 // Counts the bases in a range whose value is greater than a threshold.
 pub fn Chromosome.count_above(self, from: Int, to: Int, threshold: F16) -> Int fails BadRange {
   claim same as Chromosome.plain_count_above
+  claim never allocates
+  claim never frees
 
   @check_range(from, to)
   bar = ranks.bar_for(threshold)

@@ -23,6 +23,8 @@ spec fn Chromosome.run_covers(self, index: Size, slot: Slot, base: Int) -> Bool 
 
 // Returns all of the chromosome's runs, in order.
 pub fn Chromosome.all_runs(self) -> Runs {
+  claim never allocates
+  claim never frees
   claim identical(result.chromosome, self) and result.at == 0 and result.to == @length
 
   Runs { chromosome: self, at: 0, to: @length, index: 0, slot: 0 }
@@ -30,6 +32,8 @@ pub fn Chromosome.all_runs(self) -> Runs {
 
 // Returns the runs in a range, in order. The first and the last are cut to fit the range.
 pub fn Chromosome.runs(self, from: Int, to: Int) -> Runs fails BadRange {
+  claim never allocates
+  claim never frees
   claim succeeds == (0 <= from <= to <= @length)
   claim if succeeds {
     identical(result.chromosome, self) and result.at == from and result.to == to
@@ -49,6 +53,8 @@ pub Runs is Iterator {
   inline fn next(edit self) -> Run? {
     spec bases = (old @chromosome).bases
 
+    claim never allocates
+    claim never frees
     claim identical(@chromosome, old @chromosome) and @to == old @to
     claim (result is none) == (old @at == @to)
 
@@ -85,6 +91,8 @@ pub type Spans { rest: Runs, bar: Rank }
 // Returns each stretch of bases in a range whose values are greater than a threshold, in order. The
 // stretches are as long as the range allows, so no two of them touch.
 pub fn Chromosome.spans_above(self, from: Int, to: Int, threshold: F16) -> Spans fails BadRange {
+  claim never allocates
+  claim never frees
   claim succeeds == (0 <= from <= to <= @length)
   claim if succeeds {
     identical(result.rest.chromosome, self)
@@ -103,6 +111,8 @@ pub Spans is Iterator {
   fn next(edit self) -> Span? {
     spec bases = (old @rest).chromosome.bases
 
+    claim never allocates
+    claim never frees
     claim identical(@rest.chromosome, old @rest.chromosome)
       and @rest.to == old @rest.to
       and @bar == old @bar
