@@ -2,6 +2,9 @@
 
 pub module
 
+// Every index and sum has to be proved safe, so that a bad range or file can't crash a caller.
+must only panic explicitly
+
 import ./chromosome
 import ./page
 import ./track

@@ -158,13 +158,17 @@ fn Input.has_more<E>(edit self, next_piece: fn() -> List<u8>? fails E) -> Bool f
 // Memory grows only as bytes arrive, since a damaged file may give any size.
 fn Input.read<E>(edit self, size: u64, next_piece: fn() -> List<u8>? fails E | BadFile) -> List<u8>
     fails E | BadFile {
+  claim if succeeds { result.size == size }
+
   var bytes = List<u8>()
   while bytes.size < size {
+    invariant bytes.size <= size
+
     if not @has_more(next_piece) { fail BadFile.cut_off }
     count = Int(min(size - u64(bytes.size), u64(@piece.size - @used)))
     bytes.extend(@piece[@used..@used + count])
     @used += count
-    @offset += count
+    @offset = @offset.checked_add(count) else panic("no file has 2^63 bytes")
   }
 
   bytes

@@ -64,7 +64,7 @@ pub fn Page.new(value: F16, length: Bases) -> Page {
 // Lengthens the last run if it has the same bits, and otherwise starts a run. Returns false, and
 // changes nothing, if that run needs a new page.
 pub inline fn Page.try_append(edit self, value: F16, length: Bases) -> Bool {
-  proved require length > 0
+  proved require 0 < length <= Int.max_value() - @length
   claim if result {
     @bases == old @bases + repeated(value, length) and @values[0] == old @values[0]
   } else {
@@ -225,8 +225,8 @@ pub simd fn Page.totals(self, from: Bases, to: Bases) -> Totals {
   proof model.totals_split(@bases, @starts[first], from, to)
   proof model.totals_split(@bases, @starts[first], @starts[last], to)
   @totals_of_runs(first, last)
-    .minus(Totals.of_run(@values[first], from - @starts[first]))
     .plus(Totals.of_run(@values[last], to - @starts[last]))
+    .minus(Totals.of_run(@values[first], from - @starts[first]))
 }
 
 // Returns the totals of the runs `first..end`. Those have under 2^16 bases, so narrow sums will do.

@@ -60,7 +60,14 @@ pub inline fn Totals.of_run(value: F16, length: Int) -> Totals {
   }
 }
 
+pub spec fn sum_fits(sum: Int) -> Bool { i128.min_value() <= sum <= i128.max_value() }
+pub spec fn count_fits(count: Int) -> Bool { 0 <= count <= Int.max_value() }
+
 pub inline fn Totals.plus(self, other: Totals) -> Totals {
+  proved require sum_fits(@sum + other.sum), count_fits(@numbers + other.numbers)
+  proved require count_fits(@infinities + other.infinities)
+  proved require count_fits(@minus_infinities + other.minus_infinities)
+
   Totals {
     sum: @sum + other.sum,
     numbers: @numbers + other.numbers,
@@ -70,6 +77,10 @@ pub inline fn Totals.plus(self, other: Totals) -> Totals {
 }
 
 pub inline fn Totals.minus(self, other: Totals) -> Totals {
+  proved require sum_fits(@sum - other.sum), count_fits(@numbers - other.numbers)
+  proved require count_fits(@infinities - other.infinities)
+  proved require count_fits(@minus_infinities - other.minus_infinities)
+
   Totals {
     sum: @sum - other.sum,
     numbers: @numbers - other.numbers,
