@@ -139,7 +139,6 @@ pub simd fn Chromosome.append_bases(edit self, values: [F16]) fails TooLong {
     block = values[at..at + 65]
     var ends = masks.bitmask_x64(k => block[k].bits() != block[k + 1].bits())
     while ends != 0 {
-      invariant 0 <= done <= at + 64 and @bases == old @bases + values[..done]
       invariant every base in done..at + 1 { values[base] == values[done] }
       invariant every k in 0..64 {
         has_bit(ends, k) == (at + k >= done and values[at + k] != values[at + k + 1])
@@ -152,7 +151,6 @@ pub simd fn Chromosome.append_bases(edit self, values: [F16]) fails TooLong {
       ends = masks.clear_first_set_bit(ends)
     }
 
-    prove every base in done..at + 65 { values[base] == values[done] }
     at += 64
   }
 

@@ -162,8 +162,6 @@ fn Input.read<E>(edit self, size: u64, next_piece: fn() -> List<u8>? fails E | B
 
   var bytes = List<u8>()
   while bytes.size < size {
-    invariant bytes.size <= size
-
     if not @has_more(next_piece) { fail BadFile.cut_off }
     count = Int(min(size - u64(bytes.size), u64(@piece.size - @used)))
     bytes.extend(@piece[@used..@used + count])

@@ -99,8 +99,5 @@ pub proof fn totals_of_run(bases: [F16], from: Int, to: Int, value: F16) {
 
   decreases to - from
 
-  if from < to {
-    totals_of_run(bases, from, to - 1, value)
-    totals_split(bases, from, to - 1, to)
-  }
+  if from < to { totals_of_run(bases, from, to - 1, value) }
 }

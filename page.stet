@@ -161,7 +161,6 @@ pub simd fn Page.count_over(self, from: Bases, to: Bases, bar: Rank) -> Bases {
   var in_runs = u16(0)
   for slot in first..last {
     invariant in_runs == model.count_over(@bases[@starts[first]..@starts[slot]], bar)
-    invariant in_runs <= @starts[slot]
 
     proof model.count_over_run(
       @bases,
@@ -170,14 +169,12 @@ pub simd fn Page.count_over(self, from: Bases, to: Bases, bar: Rank) -> Bases {
       bar,
       rank_of(@values[slot]) > bar,
     )
-    proof model.count_over_splits(@bases, @starts[first], @starts[slot], @starts[slot + 1], bar)
     in_runs += if rank_of(@values[slot]) > bar { @starts[slot + 1] - @starts[slot] } else { 0 }
   }
 
   proof model.count_over_run(@bases, @starts[first], from, bar, rank_of(@values[first]) > bar)
   proof model.count_over_run(@bases, @starts[last], to, bar, rank_of(@values[last]) > bar)
   proof model.count_over_splits(@bases, @starts[first], from, to, bar)
-  proof model.count_over_splits(@bases, @starts[first], @starts[last], to, bar)
   before_from = if rank_of(@values[first]) > bar { from - @starts[first] } else { 0 }
   in_last_run = if rank_of(@values[last]) > bar { to - @starts[last] } else { 0 }
   in_runs - before_from + in_last_run

@@ -46,15 +46,16 @@ pub fn Peaks.highest(self, from: Size, to: Size) -> Rank {
   // Each level covers the ends of the range, and leaves the whole groups between to the next one.
   var level: read Peaks = self, start = from, end = to, highest: Rank = 0
   while level.groups is some(groups) {
-    invariant start <= end <= level.ranks.size
     invariant max(highest, peak_of(level.ranks[start..end])) == peak_of(@ranks[from..to])
     decreases end
 
     (first_group, end_group) = (start.ceil_div(group_size), end / group_size)
     if first_group >= end_group { break }
-    proof groups_have_the_peak(level.ranks, groups.ranks, first_group, end_group)
+
+    // The range splits in three, and the middle part's peak is the peak of its groups.
     proof peak_splits(level.ranks, start, first_group * group_size, end_group * group_size)
     proof peak_splits(level.ranks, start, end_group * group_size, end)
+    proof groups_have_the_peak(level.ranks, groups.ranks, first_group, end_group)
     highest = max(highest, highest_of(level.ranks[start..first_group * group_size]))
     highest = max(highest, highest_of(level.ranks[end_group * group_size..end]))
     level = groups
@@ -68,11 +69,7 @@ simd fn highest_of(ranks: [Rank]) -> Rank {
   claim result == peak_of(ranks)
 
   var highest: Rank = 0
-  for at, rank in ranks {
-    invariant highest == peak_of(ranks[..at])
-
-    highest = max(highest, rank)
-  }
+  for rank in ranks { highest = max(highest, rank) }
 
   highest
 }

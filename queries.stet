@@ -96,6 +96,7 @@ fn Chromosome.count_over(self, from: Bases, to: Bases, bar: Rank) -> Bases {
   if from == to { return 0 }
   var count = 0, at = from, index = @starts.index_at(from)
   while at < to {
+    // Each pass counts the rest of one page.
     invariant from <= at <= to and count == model.count_over(@bases[from..at], bar)
     invariant at == to or (index < @pages.size and @starts.all[index] <= at < @page_end(index))
 

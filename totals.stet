@@ -42,7 +42,7 @@ pub inline fn units_of(value: F16) -> Int {
 
 // Returns `units_of(value) * length`. It multiplies first, in 32 bits, which vectors do quickly.
 pub inline fn units_of_short_run(value: F16, length: u16) -> Int {
-  claim result == units_of(value) * length by { cases scale_of(value) }
+  claim result == units_of(value) * length
 
   Int(i32(significand_of(value)) * i32(length)) << scale_of(value)
 }

@@ -103,7 +103,6 @@ pub fn Chromosome.spans_above(self, from: Int, to: Int, threshold: F16) -> Spans
       }
   }
 
-  proof bar_agrees(threshold)
   Spans { rest: @runs(from, to), bar: ranks.bar_for(threshold) }
 }
 
