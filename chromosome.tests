@@ -42,6 +42,16 @@ test "a batch's runs may end anywhere in its blocks of 64" {
   expect chromosome == chromosome_of([(zero, first), (minus_zero, second)])
 }
 
+test "chromosomes that differ in any base, or in length, aren't equal" {
+  other = each(
+    [(zero, 2), (nan, 4)],
+    [(zero, 3), (nan, 2)],
+    [(zero, 2), (other_nan, 3)],
+    [(minus_zero, 2), (nan, 3)],
+  )
+  expect chromosome_of([(zero, 2), (nan, 3)]) != chromosome_of(other)
+}
+
 test "a run may start on either side of the largest offset that a page can store" {
   length = each(65_534, 65_535, 65_536, 65_537, 1 << 40)
   chromosome = chromosome_of([(depth(1.0), length), (depth(2.0), 1), (depth(3.0), length)])

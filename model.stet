@@ -16,6 +16,7 @@ pub spec fn repeated(value: F16, count: Int) -> [F16] {
 // The highest rank among some bases, or 0 if there are none.
 pub spec fn highest_rank(bases: [F16]) -> Rank {
   claim every value in bases { rank_of(value) <= result }
+  claim bases.size == 0 or any value in bases { rank_of(value) == result }
 
   last = bases.last() else return 0
   max(highest_rank(bases[..bases.size - 1]), rank_of(last))

@@ -5,8 +5,14 @@ part of chromosome
 // Returns the largest value in a range, or none if it's empty or all NaN. 0 is larger than -0.
 pub fn Chromosome.maximum(self, from: Int, to: Int) -> F16? fails BadRange {
   claim same as Chromosome.plain_maximum
+  claim succeeds == (0 <= from <= to <= @length)
   claim never allocates
   claim never frees
+
+  // Whatever the scan does, a maximum is never made up, and never misses a deeper base.
+  claim if succeeds and result is some(peak) {
+    @bases[from..to].has(peak) and every value in @bases[from..to] { not is_greater(value, peak) }
+  }
 
   @check_range(from, to)
 
@@ -39,6 +45,7 @@ fn Chromosome.highest(self, from: Bases, to: Bases) -> Rank {
 // Returns the mean of a range's values, leaving out NaNs, or none if it's empty or all NaN.
 pub fn Chromosome.mean(self, from: Int, to: Int) -> F64? fails BadRange {
   claim same as Chromosome.plain_mean
+  claim succeeds == (0 <= from <= to <= @length)
   claim never allocates
   claim never frees
 
@@ -74,6 +81,7 @@ fn Chromosome.totals(self, from: Bases, to: Bases) -> Totals {
 // Counts the bases in a range whose value is greater than a threshold.
 pub fn Chromosome.count_above(self, from: Int, to: Int, threshold: F16) -> Int fails BadRange {
   claim same as Chromosome.plain_count_above
+  claim succeeds == (0 <= from <= to <= @length)
   claim never allocates
   claim never frees
 

@@ -142,3 +142,10 @@ test "a span crosses pages, and is cut to fit the range" {
   expect chromosome.spans_above(150_000, 650_000, depth(1.0)).list()
     == [Span { from: 150_000, to: 400_000 }, Span { from: 600_000, to: 650_000 }]
 }
+
+test "an even stretch has its own value as its mean, however long it is" (bits: u16, extra: u32) {
+  value = F16.from_bits(bits)
+  chromosome = chromosome_of([(depth(0.1), 7), (value, Int(extra) + 1), (infinity, 1)])
+  expected = if value.to_f32().is_nan() { none } else { some(F64(value.to_f32())) }
+  expect chromosome.mean(7, chromosome.length - 1) == expected
+}
