@@ -1,4 +1,98 @@
 # coverage
 
-A Stet package that stores per-base genome coverage as runs of half-precision floats, and answers
-range queries on it.
+A Stet package that stores per-base genome coverage as runs of half-precision floats. It answers the
+mean, the maximum and the bases above a threshold in any range, and saves and loads whole tracks.
+
+Add it to a project with `stet add PATH/TO/THIS/FOLDER genomics/coverage`, and then:
+
+```stet
+import genomics/coverage { Track }
+import half { F16 }
+import io
+
+fn main() {
+  var track = Track {}
+  edit chr1 = track.get_or_add("chr1")
+  chr1.append_run(F16.from_f32(10.0), 3)
+  chr1.append(F16.from_f32(30.0))
+  io.save_with("sample.cov", write => track.save(write))
+
+  var reader = io.reader("sample.cov")
+  loaded = Track.load(() => reader.next())
+  if loaded.get("chr1") is some(chromosome) and chromosome.mean(0, 4) is some(mean) {
+    Console.print("mean depth {mean}")  // mean depth 15
+  }
+}
+```
+
+demo/main.stet shows the other queries. Build it with `stet build demo/main.stet -o tmp/demo`, and
+run `tmp/demo tmp/demo.cov`.
+
+## Calls
+
+Bases count from 0, and a range's `to` isn't included, as in a BED file. A range that isn't wholly
+inside the chromosome fails with `BadRange`.
+
+| On a `Chromosome` | What it does |
+|-|-|
+| `append(value)`, `append_bases(values)` | Appends one base, or a batch, which is faster |
+| `append_run(value, length)` | Appends `length` bases of one value |
+| `length`, `get(base)` | The number of bases, and one base's value or none |
+| `mean(from, to)` | The mean, as an F64. It's summed exactly, and only rounded at the end |
+| `maximum(from, to)` | The largest value |
+| `count_above(from, to, threshold)` | How many bases are greater than the threshold |
+| `spans_above(from, to, threshold)` | Where those bases are, as an iterator of `{ from, to }` |
+| `runs(from, to)`, `all_runs()` | The runs, as an iterator of `{ from, to, value }` |
+
+| On a `Track` | What it does |
+|-|-|
+| `get(name)`, `get_or_add(name)` | Returns a chromosome. `chromosomes` is the Map of them all |
+| `save(write)`, `Track.load(next_piece)` | Writes or reads the track a piece at a time |
+| `to_bytes()`, `Track.from_bytes(bytes)` | The same, all at once. Loading fails with `BadFile` |
+
+- **A NaN is a base with no data.** Queries leave it out, so `mean` and `maximum` return none for a
+  range that's empty or all NaN.
+- **Half floats are coarse.** `F16.from_f32` keeps whole depths exact up to 2,048, rounds larger ones,
+  and turns 65,520 or more into infinity. A range that has an infinity has an infinite mean.
+- The file's layout is described at the top of layout.stet.
+
+## Size and speed
+
+A run takes about 5 bytes of memory and 3 on disk. Runs are kept in pages of up to 128, with a summary
+of each page, so `mean` and `maximum` take logarithmic time. The threshold queries visit each page's
+summary in the range, and read only the pages that the threshold cuts through. A run of 65,536 bases or
+more ends its page, which takes about 640 bytes however few runs it has.
+
+slow/whole_genome.sh runs bench/main.stet on a simulated 30x human genome, with 3.1 billion bases in
+945 million runs. On one core of a virtual Xeon:
+
+| | |
+|-|-|
+| Memory, and the file | 4.8 GB, and 2.8 GB |
+| Building it with `append_bases` | 9 s |
+| A mean or a maximum, of 100 to a million bases at a random place | 1 to 2 µs |
+| Counting all bases above 10, or above 30 | 0.03 s, or 1.1 s |
+| Saving, and loading | 6 s, and 8 s |
+
+## What's proved
+
+- A chromosome holds exactly the bits that were appended, in order. An append fails only if the
+  length would pass 2^63 - 1, and then changes no base.
+- The runs cover consecutive bases with no gaps or overlaps, and their lengths add up to the
+  chromosome's. Neighboring bases share a run exactly when their bits are equal.
+- `maximum`, `mean` and `count_above` give the same answers as the base-by-base scans in plain.stet.
+  `spans_above` gives all the bases above the threshold and no others, in spans that never touch.
+- A range is refused exactly when it isn't inside the chromosome.
+- No query allocates or frees memory, and nor does stepping through runs or spans.
+- No range and no file can make this package's own code index out of range or overflow.
+
+## What's only tested
+
+- The proofs see a half float as its bits. That those are ordered and valued as real floats are is
+  tested on all 65,536 of them. The last step of a mean, from exact totals to an F64, is tested
+  against a scan in floating point.
+- Saving and loading: that a track loads back exactly, that the bytes follow the layout, and that a
+  cut-off or damaged file is refused. Damage is found by CRC-32C, which doesn't stop a forgery.
+- Finding a chromosome by its name, and `==` on chromosomes and tracks.
+
+A negative length for `append_run` is checked at run time, and panics.
