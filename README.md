@@ -25,6 +25,9 @@ fn main() {
 }
 ```
 
+The package touches no files itself. This example does, so if your package.stet has `limits`, add
+`may edit sample.cov` to them.
+
 demo/main.stet shows the other queries. Build it with `stet build demo/main.stet -o tmp/demo`, and
 run `tmp/demo tmp/demo.cov`.
 
