@@ -187,6 +187,7 @@ pub fn Chromosome.get(self, base: Int) -> F16? {
   claim result == @bases.get(base)
   claim never allocates
   claim never frees
+  claim terminates
 
   if not (0 <= base < @length) { return none }
   index = @starts.index_at(base)

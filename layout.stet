@@ -54,6 +54,8 @@ fn write_record<E>(kind: u8, body: [u8], edit checksum: u32, write: fn([u8]) fai
 
 // Returns all that `save` would write.
 pub fn Track.to_bytes(self) -> List<u8> {
+  claim terminates
+
   var bytes = List<u8>()
   @save(piece => bytes.extend(piece))
   bytes

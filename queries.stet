@@ -8,6 +8,7 @@ pub fn Chromosome.maximum(self, from: Int, to: Int) -> F16? fails BadRange {
   claim succeeds == (0 <= from <= to <= @length)
   claim never allocates
   claim never frees
+  claim terminates
 
   // Whatever the scan does, a maximum is never made up, and never misses a deeper base.
   claim if succeeds and result is some(peak) {
@@ -48,6 +49,7 @@ pub fn Chromosome.mean(self, from: Int, to: Int) -> F64? fails BadRange {
   claim succeeds == (0 <= from <= to <= @length)
   claim never allocates
   claim never frees
+  claim terminates
 
   @check_range(from, to)
 
@@ -84,6 +86,7 @@ pub fn Chromosome.count_above(self, from: Int, to: Int, threshold: F16) -> Int f
   claim succeeds == (0 <= from <= to <= @length)
   claim never allocates
   claim never frees
+  claim terminates
 
   @check_range(from, to)
   bar = ranks.bar_for(threshold)

@@ -1,8 +1,8 @@
 // Iterators over a range of a chromosome.
 part of chromosome
 
-// The bases `from..to`, which all have one value.
-pub data Run { from: Bases, to: Bases, value: F16 }
+// The bases `from..to`, which all have one value. A run is never empty.
+pub data Run { from: Bases, to: Bases, value: F16 } where from < to
 
 // The runs of `at..to`, which is the part of a range that hasn't been visited yet.
 pub type Runs {
@@ -25,6 +25,7 @@ spec fn Chromosome.run_covers(self, index: Size, slot: Slot, base: Int) -> Bool 
 pub fn Chromosome.all_runs(self) -> Runs {
   claim never allocates
   claim never frees
+  claim terminates
   claim identical(result.chromosome, self) and result.at == 0 and result.to == @length
 
   Runs { chromosome: self, at: 0, to: @length, index: 0, slot: 0 }
@@ -34,6 +35,7 @@ pub fn Chromosome.all_runs(self) -> Runs {
 pub fn Chromosome.runs(self, from: Int, to: Int) -> Runs fails BadRange {
   claim never allocates
   claim never frees
+  claim terminates
   claim succeeds == (0 <= from <= to <= @length)
   claim if succeeds {
     identical(result.chromosome, self) and result.at == from and result.to == to
@@ -55,8 +57,12 @@ pub Runs is Iterator {
 
     claim never allocates
     claim never frees
+    claim terminates
     claim identical(@chromosome, old @chromosome) and @to == old @to
     claim (result is none) == (old @at == @to)
+
+    // This is what shows that any loop over runs ends.
+    claim result is none or old @at < @at <= @to == old @to
 
     // Each run starts where the last one ended, and goes on for as long as the bits stay the same.
     claim if result is some(run) {
@@ -93,6 +99,7 @@ pub type Spans { rest: Runs, bar: Rank }
 pub fn Chromosome.spans_above(self, from: Int, to: Int, threshold: F16) -> Spans fails BadRange {
   claim never allocates
   claim never frees
+  claim terminates
   claim succeeds == (0 <= from <= to <= @length)
   claim if succeeds {
     identical(result.rest.chromosome, self)
@@ -112,9 +119,13 @@ pub Spans is Iterator {
 
     claim never allocates
     claim never frees
+    claim terminates
     claim identical(@rest.chromosome, old @rest.chromosome)
       and @rest.to == old @rest.to
       and @bar == old @bar
+
+    // This is what shows that any loop over spans ends.
+    claim result is none or old @rest.at < @rest.at <= @rest.to == old @rest.to
 
     // No base that's above the threshold is passed over, and a span goes on as far as it can.
     claim if result is some(span) {
@@ -138,7 +149,8 @@ pub Spans is Iterator {
 simd fn Runs.skip_to(edit self, bar: Rank, is_over: Bool) {
   spec bases = (old @chromosome).bases
 
-  claim identical(@chromosome, old @chromosome) and @to == old @to and @at >= old @at
+  claim identical(@chromosome, old @chromosome)
+  claim @to == old @to and old @at <= @at <= max(old @at, @to)
   claim every base in old @at..@at { (rank_of(bases[base]) > bar) != is_over }
   claim @at == @to or (rank_of(bases[@at]) > bar) == is_over
 
@@ -157,7 +169,8 @@ simd fn Runs.skip_to(edit self, bar: Rank, is_over: Bool) {
       return
     }
 
-    @at = min(@chromosome.page_end(@index), @to)
+    skipped: Bases = min(@chromosome.page_end(@index), @to) - @at
+    @at += skipped
     @index += 1
     @slot = 0
   }
