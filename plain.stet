@@ -3,6 +3,8 @@
 part of chromosome
 
 fn Chromosome.plain_maximum(self, from: Int, to: Int) -> F16? fails BadRange {
+  claim never panics
+
   @check_range(from, to)
   var best: F16? = none
   for base in from..to {
@@ -29,6 +31,8 @@ fn Chromosome.plain_mean(self, from: Int, to: Int) -> F64? fails BadRange {
 }
 
 fn Chromosome.plain_count_above(self, from: Int, to: Int, threshold: F16) -> Int fails BadRange {
+  claim never panics
+
   @check_range(from, to)
   var count = 0
   for base in from..to {
@@ -46,7 +50,7 @@ fn larger(a: F16, b: F16) -> F16 {
 }
 
 // This is `a > b` on floats. The prover can't see into `to_f32`, so it's spelled out in bits.
-fn is_greater(a: F16, b: F16) -> Bool {
+internal fn is_greater(a: F16, b: F16) -> Bool {
   is_number(a) and is_number(b) and signed_magnitude(a) > signed_magnitude(b)
 }
 

@@ -1,5 +1,6 @@
 // Laws about several calls. This file is only here for its proofs, and users can't import it.
-import ./chromosome { Chromosome }
+import half { F16 }
+import ./chromosome { BadRange, Chromosome, Run, Span, is_greater }
 
 // Each run starts where the one before it ended, and their lengths add up to the chromosome's.
 pub fn runs_cover_every_base(chromosome: Chromosome) -> Bool {
@@ -16,4 +17,90 @@ pub fn runs_cover_every_base(chromosome: Chromosome) -> Bool {
   }
 
   total == chromosome.length
+}
+
+// Lists a range's runs as a caller would.
+pub fn walk_runs(chromosome: Chromosome, from: Int, to: Int) -> List<Run> fails BadRange {
+  claim terminates
+  claim succeeds == (0 <= from <= to <= chromosome.length)
+  claim if succeeds { are_runs_of(result, chromosome.bases, from, to) }
+
+  var runs = List<Run>()
+  for run in chromosome.runs(from, to) {
+    invariant identical(_rest.chromosome, chromosome) and from <= _rest.at and _rest.to == to
+    invariant are_runs_of(runs, chromosome.bases, from, _rest.at)
+    invariant if runs.last() is some(last) and _rest.at < to {
+      chromosome.bases[_rest.at] != last.value
+    }
+
+    runs.push(run)
+  }
+
+  runs
+}
+
+// The runs go from one end of a range to the other with no gap or overlap, each has the bits of all
+// of its bases, and no two neighbors have the same bits.
+spec fn are_runs_of(runs: [Run], bases: [F16], from: Int, to: Int) -> Bool {
+  (if runs.size == 0 { from == to } else { runs[0].from == from and runs[runs.size - 1].to == to })
+    and (every run in runs {
+      every base in run.from..run.to { bases.get(base) == run.value }
+    })
+    and every i in 1..runs.size {
+      runs[i - 1].to == runs[i].from and runs[i - 1].value != runs[i].value
+    }
+}
+
+// Lists a range's spans as a caller would.
+pub fn walk_spans(chromosome: Chromosome, from: Int, to: Int, threshold: F16) -> List<Span>
+    fails BadRange {
+  claim terminates
+  claim succeeds == (0 <= from <= to <= chromosome.length)
+  claim if succeeds { are_spans_of(result, chromosome.bases, from, to, threshold) }
+
+  // Their lengths add up to the count.
+  claim if succeeds {
+    result.sum(span => span.to - span.from) == chromosome.count_above(from, to, threshold)
+  }
+
+  var spans = List<Span>()
+  spec var done = from
+  for span in chromosome.spans_above(from, to, threshold) {
+    invariant identical(_rest.rest.chromosome, chromosome) and _rest.threshold == threshold
+    invariant from <= done == _rest.rest.at and _rest.rest.to == to
+    invariant are_spans_of(spans, chromosome.bases, from, done, threshold)
+    invariant spans.size == 0 or done == to or not is_greater(chromosome.bases[done], threshold)
+    invariant spans.sum(each => each.to - each.from)
+      == chromosome.bases[from..done].count(value => is_greater(value, threshold))
+
+    proof counts_a_span(chromosome.bases, from, done, span, threshold)
+    spec done = span.to
+    spans.push(span)
+  }
+
+  spans
+}
+
+// The spans are inside a range and in order, none is empty, and no two touch. A base of the range
+// is in one exactly when it's above the threshold.
+spec fn are_spans_of(spans: [Span], bases: [F16], from: Int, to: Int, threshold: F16) -> Bool {
+  require 0 <= from <= to <= bases.size
+
+  (every span in spans { from <= span.from < span.to <= to })
+    and (every i in 1..spans.size { spans[i - 1].to < spans[i].from })
+    and every base in from..to {
+      is_greater(bases[base], threshold) == any span in spans { span.from <= base < span.to }
+    }
+}
+
+proof fn counts_a_span(bases: [F16], from: Int, done: Int, span: Span, threshold: F16) {
+  require 0 <= from <= done <= span.from <= span.to <= bases.size
+  require every base in done..span.to { is_greater(bases[base], threshold) == (base >= span.from) }
+  claim bases[from..span.to].count(value => is_greater(value, threshold))
+    == bases[from..done].count(value => is_greater(value, threshold)) + span.to - span.from
+
+  prove every end in done..span.to + 1 {
+    bases[from..end].count(value => is_greater(value, threshold))
+      == bases[from..done].count(value => is_greater(value, threshold)) + max(end - span.from, 0)
+  }
 }

@@ -84,6 +84,10 @@ fn Chromosome.totals(self, from: Bases, to: Bases) -> Totals {
 pub fn Chromosome.count_above(self, from: Int, to: Int, threshold: F16) -> Int fails BadRange {
   claim same as Chromosome.plain_count_above
   claim succeeds == (0 <= from <= to <= @length)
+  claim if succeeds {
+    result == @bases[from..to].count(value => is_greater(value, threshold))
+  }
+
   claim never allocates
   claim never frees
   claim terminates

@@ -6,7 +6,7 @@ pub data Run { from: Bases, to: Bases, value: F16 } where from < to
 
 // The runs of `at..to`, which is the part of a range that hasn't been visited yet.
 pub type Runs {
-  chromosome: read Chromosome,
+  internal readonly chromosome: read Chromosome,
   pub readonly at: Bases,
   pub readonly to: Bases,
   index: Size,
@@ -92,7 +92,13 @@ pub Runs is Iterator {
 // The bases `from..to`.
 pub data Span { from: Bases, to: Bases }
 
-pub type Spans { rest: Runs, bar: Rank }
+// The spans above a threshold in `rest`, which is the part of a range that hasn't been visited yet.
+pub type Spans {
+  internal readonly rest: Runs,
+  internal readonly threshold: ProofOnly<F16>,
+  bar: Rank,
+}
+  claim every value: F16 { (rank_of(value) > @bar) == is_greater(value, @threshold) }
 
 // Returns each stretch of bases in a range whose values are greater than a threshold, in order. The
 // stretches are as long as the range allows, so no two of them touch.
@@ -105,12 +111,10 @@ pub fn Chromosome.spans_above(self, from: Int, to: Int, threshold: F16) -> Spans
     identical(result.rest.chromosome, self)
       and result.rest.at == from
       and result.rest.to == to
-      and every value: F16 {
-        (rank_of(value) > result.bar) == is_greater(value, threshold)
-      }
+      and result.threshold == threshold
   }
 
-  Spans { rest: @runs(from, to), bar: ranks.bar_for(threshold) }
+  Spans { rest: @runs(from, to), threshold: proof_only(threshold), bar: ranks.bar_for(threshold) }
 }
 
 pub Spans is Iterator {
@@ -122,7 +126,7 @@ pub Spans is Iterator {
     claim terminates
     claim identical(@rest.chromosome, old @rest.chromosome)
       and @rest.to == old @rest.to
-      and @bar == old @bar
+      and @threshold == old @threshold
 
     // This is what shows that any loop over spans ends.
     claim result is none or old @rest.at < @rest.at <= @rest.to == old @rest.to
@@ -131,11 +135,12 @@ pub Spans is Iterator {
     claim if result is some(span) {
       old @rest.at <= span.from < span.to == @rest.at
         and (every base in old @rest.at..span.to {
-          (rank_of(bases[base]) > @bar) == (base >= span.from)
+          is_greater(bases[base], @threshold) == (base >= span.from)
         })
-        and (span.to == @rest.to or rank_of(bases[span.to]) <= @bar)
+        and (span.to == @rest.to or not is_greater(bases[span.to], @threshold))
     } else {
-      @rest.at == @rest.to and every base in old @rest.at..@rest.to { rank_of(bases[base]) <= @bar }
+      @rest.at == @rest.to
+        and every base in old @rest.at..@rest.to { not is_greater(bases[base], @threshold) }
     }
 
     @rest.skip_to(@bar, is_over: true)
