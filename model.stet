@@ -69,6 +69,7 @@ pub spec fn are_totals(these: Totals, bases: [F16]) -> Bool {
 
 pub spec fn sum_of_units(bases: [F16]) -> Int {
   claim -(1 << 40) * bases.size <= result <= (1 << 40) * bases.size
+  claim -(bases.count(totals.is_number) << 40) <= result <= bases.count(totals.is_number) << 40
 
   bases.sum(totals.units_of)
 }

@@ -3,8 +3,7 @@
 // Every finite half float is a whole number of units of 2^-24, so sums are kept as integers. They
 // never round, and one total can be subtracted from another to give the total of the bases between.
 import half { F16 }
-
-const units_in_one = 1 << 24
+import ./rounding
 
 pub data Totals {
   // The sum of the finite values, in units.
@@ -91,11 +90,13 @@ pub inline fn Totals.minus(self, other: Totals) -> Totals {
 
 // Returns the mean of the bases that aren't NaN, or none if there aren't any.
 pub fn Totals.mean(self) -> F64? {
+  proved require -(@numbers << 40) <= @sum <= @numbers << 40
+
   if @numbers == 0 { return none }
   match (@infinities > 0, @minus_infinities > 0) {
     (true, true) => F64.nan()
     (true, false) => F64.infinity()
     (false, true) => -F64.infinity()
-    (false, false) => F64(@sum) / F64(@numbers) / F64(units_in_one)
+    (false, false) => rounding.nearest_mean(@sum, @numbers)
   }
 }

@@ -143,9 +143,25 @@ test "a span crosses pages, and is cut to fit the range" {
     == [Span { from: 150_000, to: 400_000 }, Span { from: 600_000, to: 650_000 }]
 }
 
-test "an even stretch has its own value as its mean, however long it is" (bits: u16, extra: u32) {
+type Length = Int where 1 <= it <= Int.max_value() - 8
+
+test "an even stretch has its own value as its mean, however long it is" (
+  bits: u16,
+  length: Length,
+) {
   value = F16.from_bits(bits)
-  chromosome = chromosome_of([(depth(0.1), 7), (value, Int(extra) + 1), (infinity, 1)])
+  chromosome = chromosome_of([(depth(0.1), 7), (value, length), (infinity, 1)])
   expected = if value.to_f32().is_nan() { none } else { some(F64(value.to_f32())) }
   expect chromosome.mean(7, chromosome.length - 1) == expected
+}
+
+test "a mean is rounded only once, though an F64 can't hold its sum" {
+  runs = [(2279, 13_996_437), (8022, 8_614_419), (20_315, 40_764_412), (6907, 50_702_634)]
+  chromosome = chromosome_of(runs.map(((bits, length)) => (F16.from_bits(u16(bits)), length)))
+  expect chromosome.mean(0, chromosome.length) == 10.515639203090855
+}
+
+test "a mean is never above the maximum, though an F64 can't hold the length" {
+  length = (1 << 53) + 1
+  expect chromosome_of([(depth(3.0), length)]).mean(0, length) == 3.0
 }
