@@ -9,8 +9,9 @@ import ./model { are_totals, highest_rank, repeated }
 import ./page { Bases, Page, Slot }
 import ./peaks { Peaks, peak_of }
 import ./ranks { Rank, rank_of }
+import ./rounding
 import ./starts { Starts }
-import ./totals { Totals, is_number }
+import ./totals { Totals }
 
 pub type Chromosome {
   pub readonly length: Bases,

@@ -129,7 +129,21 @@ test "is_greater is the order of floats" {
     expect not is_greater(lower, higher)
   }
 
-  expect numbers.all(is_number) and not nans.any(is_number)
+  for value in nans {
+    expect not is_greater(value, in_order[0]) and not is_greater(in_order[in_order.size - 1], value)
+  }
+
+  expect numbers.all(totals.is_number) and not nans.any(totals.is_number)
+}
+
+// And on this one.
+test "a plain mean of one base is the number that its bits stand for" {
+  chromosome = chromosome_of(all_halves().map(value => (value, 1)))
+  for base, value in all_halves() {
+    number = F64(value.to_f32())
+    expect chromosome.plain_mean(base, base + 1)
+      == if number.is_nan() { none } else { some(number) }
+  }
 }
 
 fn all_halves() -> List<F16> { List.filled_by(0x1_0000, bits => F16.from_bits(u16(bits))) }

@@ -1,5 +1,5 @@
 // Each query as a scan over every base. The real queries are proved to give the same answers, so
-// these say what they mean. They use no ranks, runs or pages.
+// these say what they mean. They use no ranks, totals, runs or pages.
 part of chromosome
 
 fn Chromosome.plain_maximum(self, from: Int, to: Int) -> F16? fails BadRange {
@@ -9,25 +9,52 @@ fn Chromosome.plain_maximum(self, from: Int, to: Int) -> F16? fails BadRange {
   var best: F16? = none
   for base in from..to {
     value = @value_at(base)
-    if is_number(value) { best = larger(best else value, value) }
+    if not is_nan(value) { best = larger(best else value, value) }
   }
 
   best
 }
 
-// The totals are exact, so the order in which bases are added doesn't matter.
+// The sum is exact, so the order in which bases are added doesn't matter. This shares only the last
+// rounding with `mean`, and that has a claim of its own.
 fn Chromosome.plain_mean(self, from: Int, to: Int) -> F64? fails BadRange {
   claim never panics
 
   @check_range(from, to)
-  var so_far = Totals {}
+  var sum: i128 = 0, numbers = 0, has_infinity = false, has_minus_infinity = false
   for base in from..to {
-    invariant are_totals(so_far, @bases[from..base])
+    invariant sum == model.sum_of_units(@bases[from..base])
+    invariant numbers == @bases[from..base].count(totals.is_number)
+    invariant has_infinity == (@bases[from..base].count(totals.is_infinity) > 0)
+    invariant has_minus_infinity == (@bases[from..base].count(totals.is_minus_infinity) > 0)
 
-    so_far = so_far.plus(Totals.of_run(@value_at(base), 1))
+    value = @value_at(base)
+    proof model.totals_of_run(@bases, base, base + 1, value)
+    proof model.totals_split(@bases, from, base, base + 1)
+    if is_nan(value) { continue }
+    numbers += 1
+    match signed_magnitude(value) {
+      0x7c00 => has_infinity = true
+      -0x7c00 => has_minus_infinity = true
+      else => sum += plain_units(value)
+    }
   }
 
-  so_far.mean()
+  if numbers == 0 { return none }
+  if has_infinity and has_minus_infinity { return F64.nan() }
+  if has_infinity { return F64.infinity() }
+  if has_minus_infinity { return -F64.infinity() }
+  rounding.nearest_mean(sum, numbers)
+}
+
+// Returns a finite value in units of 2^-24, as IEEE 754 defines it.
+fn plain_units(value: F16) -> Int {
+  claim if value.bits() % 0x8000 < 0x7c00 { result == totals.units_of(value) }
+
+  bits = Int(value.bits())
+  (exponent, fraction) = (bits / 1024 % 32, bits % 1024)
+  magnitude = if exponent == 0 { fraction } else { (1024 + fraction) << (exponent - 1) }
+  if bits >= 0x8000 { -magnitude } else { magnitude }
 }
 
 fn Chromosome.plain_count_above(self, from: Int, to: Int, threshold: F16) -> Int fails BadRange {
@@ -42,16 +69,23 @@ fn Chromosome.plain_count_above(self, from: Int, to: Int, threshold: F16) -> Int
   count
 }
 
-fn Chromosome.value_at(self, base: Int) -> F16 { @get(base) else panic("the range was checked") }
+fn Chromosome.value_at(self, base: Int) -> F16 {
+  claim if 0 <= base < @length { result == @bases[base] }
+
+  @get(base) else panic("the range was checked")
+}
+
+fn is_nan(value: F16) -> Bool { value.bits() % 0x8000 > 0x7c00 }
 
 // Returns the larger of two numbers, where 0 is larger than -0.
 fn larger(a: F16, b: F16) -> F16 {
   if is_greater(b, a) or (b.bits() == 0 and a.bits() == 0x8000) { b } else { a }
 }
 
-// This is `a > b` on floats. The prover can't see into `to_f32`, so it's spelled out in bits.
+// This is `a > b` on floats. The prover can't compare what `to_f32` gives, so it's spelled out in
+// bits.
 internal fn is_greater(a: F16, b: F16) -> Bool {
-  is_number(a) and is_number(b) and signed_magnitude(a) > signed_magnitude(b)
+  not is_nan(a) and not is_nan(b) and signed_magnitude(a) > signed_magnitude(b)
 }
 
 fn signed_magnitude(value: F16) -> Int {

@@ -43,7 +43,8 @@ fn Chromosome.highest(self, from: Bases, to: Bases) -> Rank {
   max(max(in_head, @peaks.highest(first + 1, last)), in_tail)
 }
 
-// Returns the mean of a range's values, leaving out NaNs, or none if it's empty or all NaN.
+// Returns the mean of a range's values, leaving out NaNs, or none if it's empty or all NaN. It's
+// the F64 that's nearest to the exact mean.
 pub fn Chromosome.mean(self, from: Int, to: Int) -> F64? fails BadRange {
   claim same as Chromosome.plain_mean
   claim succeeds == (0 <= from <= to <= @length)
@@ -55,7 +56,13 @@ pub fn Chromosome.mean(self, from: Int, to: Int) -> F64? fails BadRange {
 
   // After each base, the plain scan has the totals of the bases so far.
   prove every end in from..to + 1 {
-    are_totals(Chromosome.plain_mean.after(end - from).so_far, @bases[from..end])
+    Chromosome.plain_mean.after(end - from).sum == model.sum_of_units(@bases[from..end])
+      and Chromosome.plain_mean.after(end - from).numbers
+        == @bases[from..end].count(totals.is_number)
+      and Chromosome.plain_mean.after(end - from).has_infinity
+        == (@bases[from..end].count(totals.is_infinity) > 0)
+      and Chromosome.plain_mean.after(end - from).has_minus_infinity
+        == (@bases[from..end].count(totals.is_minus_infinity) > 0)
   }
 
   @totals(from, to).mean()
