@@ -1,7 +1,7 @@
 // One chromosome's coverage, as a list of pages of runs.
 //
 // A range is `from` and `to`. As in a BED file, bases count from 0 and `to` isn't included.
-part plain, queries, walks
+part plain, queries, walks, proofs/chromosome
 
 import half { F16 }
 import masks
@@ -42,7 +42,8 @@ pub type Chromosome {
     @pages[index].bases == @bases[@starts.all[index]..@starts.all[index] + @pages[index].length]
   }
 
-  // No run is split between two pages.
+  // A page is only closed when it's full, and no run is split between two pages.
+  claim every index in 0..@pages.size - 1 { @pages[index].is_full() }
   claim every index in 1..@pages.size {
     @bases[@starts.all[index] - 1] != @bases[@starts.all[index]]
   }
@@ -67,7 +68,16 @@ spec fn end_of(starts: [Bases], index: Int, length: Int) -> Int {
 
 // The same bases always give the same pages, however they were appended.
 pub Chromosome is Equal {
-  fn equals(self, other: Chromosome) -> Bool { @pages == other.pages }
+  fn equals(self, other: Chromosome) -> Bool {
+    claim result == (@bases == other.bases)
+
+    proof if @bases == other.bases {
+      same_bases_have_same_pages(self, other, min(@pages.size, other.pages.size))
+    }
+
+    proof if @pages == other.pages { same_pages_have_same_bases(self, other, @pages.size) }
+    @pages == other.pages
+  }
 }
 
 // The chromosome would have had more bases than an Int can count.
@@ -166,7 +176,8 @@ pub simd fn Chromosome.append_bases(edit self, values: [F16]) fails TooLong {
 // Closes the last page, and starts another with one run.
 fn Chromosome.append_page(edit self, value: F16, length: Bases) {
   proved require 0 < length <= Int.max_value() - @length
-  proved require @length == 0 or @bases[@length - 1] != value
+  proved require @length == 0
+    or (@bases[@length - 1] != value and @pages[@pages.size - 1].is_full())
   claim @bases == old @bases + repeated(value, length)
 
   if @pages.last() is some(closed) {

@@ -52,6 +52,16 @@ test "chromosomes that differ in any base, or in length, aren't equal" {
   expect chromosome_of([(zero, 2), (nan, 3)]) != chromosome_of(other)
 }
 
+test "one changed bit in any page makes a chromosome unequal" (seed: Int, values: Values, bit: u8) {
+  made = sample(seed, values)
+  for (base, _) in some_ranges(seed, made.bases.size).filter(((from, to)) => from < to) {
+    var bases = copy made.bases, changed = Chromosome.new()
+    bases[base] = F16.from_bits(bases[base].bits() ^ (u16(1) << (bit % 16)))
+    changed.append_bases(bases)
+    expect changed != made.chromosome
+  }
+}
+
 test "a run may start on either side of the largest offset that a page can store" {
   length = each(65_534, 65_535, 65_536, 65_537, 1 << 40)
   chromosome = chromosome_of([(depth(1.0), length), (depth(2.0), 1), (depth(3.0), length)])

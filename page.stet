@@ -3,6 +3,8 @@
 // A run is stored as its value and its start, which is an offset from the page's own start. It ends
 // where the next run starts, or at the page's end. So runs can't overlap or leave a gap, and a
 // page's last run can be of any length. All positions in this module are relative to the page.
+part proofs/page
+
 import half { F16 }
 import ./model { are_totals, highest_rank, repeated }
 import ./ranks { Rank, rank_of }
@@ -34,6 +36,9 @@ pub type Page {
   // The unused starts are 0, so that `slot_at` can read them all.
   claim every slot in @last_slot + 1..capacity { @starts[slot] == 0 }
 
+  // The unused values are the first run's, so that `equals` can compare them all.
+  claim every slot in @last_slot + 1..capacity { @values[slot] == @values[0] }
+
   // Neighboring runs differ, and each has the value of all of its bases.
   claim every slot in 0..@last_slot { @values[slot] != @values[slot + 1] }
   claim every slot in 0..@last_slot {
@@ -43,9 +48,23 @@ pub type Page {
 
 pub Page is Equal {
   fn equals(self, other: Page) -> Bool {
+    claim result == (@bases == other.bases)
+
+    proof if @bases == other.bases {
+      same_bases_have_same_runs(self, other)
+      same_bases_have_same_runs(other, self)
+    }
+
+    proof if @length == other.length and @starts == other.starts and @values == other.values {
+      same_runs_have_same_bases(self, other)
+    }
+
     @length == other.length and @starts == other.starts and @values == other.values
   }
 }
+
+// Whether the page has no room for another run.
+pub spec fn Page.is_full(self) -> Bool { @last_slot == capacity - 1 or @length > u16.max_value() }
 
 // Returns a page that has one run.
 pub fn Page.new(value: F16, length: Bases) -> Page {
@@ -68,7 +87,7 @@ pub inline fn Page.try_append(edit self, value: F16, length: Bases) -> Bool {
   claim if result {
     @bases == old @bases + repeated(value, length) and @values[0] == old @values[0]
   } else {
-    identical(self, old self) and value != @values[@last_slot]
+    identical(self, old self) and value != @values[@last_slot] and @is_full()
   }
 
   if value != @values[@last_slot] {
