@@ -87,44 +87,114 @@ BadFile is Shown {
 
 // Loads a track from `next_piece`, which returns the file in pieces of any size, and then none.
 pub fn Track.load<E>(next_piece: fn() -> List<u8>? fails E | BadFile) -> Track fails E | BadFile {
-  var input = Input {}, track = Track {}
-  var checksum = read_header(edit input, next_piece)
-  loop {
-    offset = input.offset
-    head = input.read(head_size, next_piece)
-    (kind, size) = (head[0], head.load_le64(1))
-    checksum = crc.crc32c(checksum, head)
-    body = input.read(size, next_piece)
-    checksum = crc.crc32c(checksum, body)
-    if input.read(checksum_size, next_piece).load_le32(0) != checksum {
-      fail BadFile.wrong_checksum(offset)
-    }
-
-    if kind == 'E' and body.is_empty() { break }
-    if not track.try_apply(kind, body) { fail BadFile.bad_record(offset) }
-  }
-
-  if input.has_more(next_piece) { fail BadFile.extra_bytes(input.offset) }
-  track
+  // What's claimed of `read_track` holds for any file, so it doesn't matter which is named here.
+  var input = Input.new(proof_only([]))
+  read_track(edit input, _ => next_piece())
 }
 
 // Loads a track from a whole file.
 pub fn Track.from_bytes(bytes: [u8]) -> Track fails BadFile {
-  var pieces = bytes.chunks(record_size)
-  Track.load(() => copy (try pieces.next()))
+  claim if succeeds { contents_of(bytes) == some(result.contents()) }
+  claim if fails { contents_of(bytes) is none }
+  claim terminates
+
+  var input = Input.new(proof_only(bytes))
+  read_track(edit input, offset => {
+    invariant input.is_file
+
+    if 0 <= offset < bytes.size { copy bytes[offset..].first_items(record_size) } else { none }
+  })
+}
+
+// However a file is split into pieces, this loads what it holds, or refuses it if it isn't valid.
+fn read_track<E>(edit input: Input, piece_at: fn(Int) -> List<u8>? fails E | BadFile) -> Track
+    fails E | BadFile {
+  proved require input.offset == 0
+  claim input.file == old input.file
+  claim if input.is_file and succeeds { contents_of(input.file) == some(result.contents()) }
+  claim if input.is_file and fails { contents_of(input.file) is none }
+
+  var track = Track {}
+  var checksum = read_header(edit input, piece_at)
+  loop {
+    invariant input.file == old input.file
+    invariant if input.is_file {
+      contents_of(input.file) == with_records(track.contents(), checksum, input.rest())
+    }
+
+    decreases Int.max_value() - input.offset
+
+    offset = input.offset
+    (kind, body) = read_record(edit input, edit checksum, piece_at)
+    if kind == 'E' and body.is_empty() { break }
+    if not track.try_apply(kind, body) { fail BadFile.bad_record(offset) }
+  }
+
+  if input.has_more(piece_at) { fail BadFile.extra_bytes(input.offset) }
+  track
 }
 
 // Returns the header's checksum.
-fn read_header<E>(edit input: Input, next_piece: fn() -> List<u8>? fails E | BadFile) -> u32
+fn read_header<E>(edit input: Input, piece_at: fn(Int) -> List<u8>? fails E | BadFile) -> u32
     fails E | BadFile {
-  header = input.read(u64(magic.size + 1), next_piece)
+  proved require input.offset == 0
+  claim input.file == old input.file
+  claim if input.is_file {
+    contents_of(input.file) == if succeeds { with_records([], result, input.rest()) } else { none }
+  }
+
+  header = input.read(u64(magic.size + 1), piece_at)
   if not header.starts_with(magic) { fail BadFile.not_a_track }
   if header[magic.size] != version { fail BadFile.unknown_version(header[magic.size]) }
   crc.crc32c(0, header)
 }
 
+// Returns a record's kind and body, and adds it to the checksum.
+fn read_record<E>(
+  edit input: Input,
+  edit checksum: u32,
+  piece_at: fn(Int) -> List<u8>? fails E | BadFile,
+) -> (u8, List<u8>) fails E | BadFile {
+  claim input.file == old input.file and (old input.is_file or not input.is_file)
+  claim if succeeds { input.offset > old input.offset }
+  claim if input.is_file {
+    if first_record(old checksum, (old input).rest()) is some(record) {
+      succeeds
+        and result.0 == record.kind
+        and result.1 == record.body
+        and checksum == record.checksum
+        and input.rest() == record.rest
+    } else {
+      fails
+    }
+  }
+
+  offset = input.offset
+  head = input.read(head_size, piece_at)
+  body = input.read(head.load_le64(1), piece_at)
+  proof loads_64(head, 1)
+  proof checksums_join(checksum, head, body)
+  checksum = crc.crc32c(crc.crc32c(checksum, head), body)
+  saved = input.read(checksum_size, piece_at)
+  proof loads_32(saved, 0)
+  if saved.load_le32(0) != checksum { fail BadFile.wrong_checksum(offset) }
+
+  (head[0], body)
+}
+
+proof fn checksums_join(checksum: u32, first: [u8], second: [u8]) {
+  claim crc.crc32c_of(crc.crc32c_of(checksum, first), second)
+    == crc.crc32c_of(checksum, first + second)
+
+  crc.register_after_split(~checksum, 0x82f6_3b78, first + second, first.size, second.size)
+  crc.register_after_prefix(~checksum, 0x82f6_3b78, first + second, first.size, first.size)
+}
+
 // Adds what a record holds, and returns false if it isn't valid.
 fn Track.try_apply(edit self, kind: u8, body: [u8]) -> Bool {
+  claim with_record((old self).contents(), kind, body)
+    == if result { some(@contents()) } else { none }
+
   if kind == 'C' {
     name = body.utf8() else return false
     if @chromosomes.has(name) { return false }
@@ -133,9 +203,17 @@ fn Track.try_apply(edit self, kind: u8, body: [u8]) -> Bool {
   }
 
   if kind != 'R' or @chromosomes.is_empty() { return false }
-  edit chromosome = @chromosomes.value_at(@chromosomes.size - 1)
+  try_append_runs(edit @chromosomes.value_at(@chromosomes.size - 1), body)
+}
+
+fn try_append_runs(edit chromosome: Chromosome, body: [u8]) -> Bool {
+  claim with_runs(old chromosome.bases, body) == if result { some(chromosome.bases) } else { none }
+
   var at = 0
   while at < body.size {
+    invariant 0 <= at <= body.size
+    invariant with_runs(chromosome.bases, body[at..]) == with_runs(old chromosome.bases, body)
+
     bits = body.le16(at) else return false
     at += 2
     length = Int.of(leb128.read(body, edit at) else return false) else return false
@@ -146,25 +224,66 @@ fn Track.try_apply(edit self, kind: u8, body: [u8]) -> Bool {
 }
 
 // A file that's being read. `piece[used..]` has the bytes that come next, from `offset` on.
-type Input { piece: List<u8> = [], used: Size = 0, offset: Int = 0 } where used <= piece.size
+type Input {
+  piece: List<u8>,
+  used: Size,
+  offset: Int,
 
-fn Input.has_more<E>(edit self, next_piece: fn() -> List<u8>? fails E) -> Bool fails E {
+  // For proofs, any file, and whether the input has agreed with it so far. It has if its pieces
+  // were that file's bytes in order, it ended only at that file's end, and it never failed.
+  file: ProofOnly<List<u8>>,
+  is_file: ProofOnly<Bool>,
+} where used <= piece.size
+  claim @offset >= 0
+  claim if @is_file {
+    @offset <= @file.size and @piece[@used..].is_prefix_of(@file[@offset..])
+  }
+
+fn Input.new(file: ProofOnly<List<u8>>) -> Input {
+  Input { piece: [], used: 0, offset: 0, file, is_file: proof_only(true) }
+}
+
+// The part of the file that hasn't been read.
+spec fn Input.rest(self) -> [u8] { @file[min(@offset, @file.size)..] }
+
+fn Input.has_more<E>(edit self, piece_at: fn(Int) -> List<u8>? fails E) -> Bool fails E {
+  claim @file == old @file and @offset == old @offset and (old @is_file or not @is_file)
+  claim if succeeds { result == (@used < @piece.size) }
+  claim if @is_file { succeeds and result == (@offset < @file.size) }
+
   while @used == @piece.size {
-    piece = next_piece() else return false
-    self = Input { piece, offset: @offset }
+    next = piece_at(@offset) catch failure {
+      @is_file = proof_only(false)
+      fail failure
+    }
+
+    piece = take next else {
+      @is_file = proof_only(@is_file and @offset == @file.size)
+      return false
+    }
+
+    is_file: ProofOnly<Bool> = proof_only(@is_file and piece.is_prefix_of(@rest()))
+    self = Input { piece, used: 0, offset: @offset, file: @file, is_file }
   }
 
   true
 }
 
 // Memory grows only as bytes arrive, since a damaged file may give any size.
-fn Input.read<E>(edit self, size: u64, next_piece: fn() -> List<u8>? fails E | BadFile) -> List<u8>
+fn Input.read<E>(edit self, size: u64, piece_at: fn(Int) -> List<u8>? fails E | BadFile) -> List<u8>
     fails E | BadFile {
-  claim if succeeds { result.size == size }
+  claim if succeeds { result.size == size and @offset == old @offset + size }
+  claim @file == old @file and (old @is_file or not @is_file)
+  claim if @is_file { succeeds == (old @offset + size <= @file.size) }
+  claim if @is_file and succeeds { result == @file[old @offset..@offset] }
 
   var bytes = List<u8>()
   while bytes.size < size {
-    if not @has_more(next_piece) { fail BadFile.cut_off }
+    invariant @file == old @file and (old @is_file or not @is_file)
+    invariant bytes.size <= size and @offset == old @offset + bytes.size
+    invariant if @is_file { bytes == @file[old @offset..@offset] }
+
+    if not @has_more(piece_at) { fail BadFile.cut_off }
     count = Int(min(size - u64(bytes.size), u64(@piece.size - @used)))
     bytes.extend(@piece[@used..@used + count])
     @used += count

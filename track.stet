@@ -1,10 +1,11 @@
 // A track is the coverage of a whole genome.
-part layout
+part layout, plain_layout
 
 import crc
 import half { F16 }
 import leb128
 import ./chromosome { Chromosome }
+import ./model { repeated }
 
 // The chromosomes stay in the order in which they were added. Names are compared exactly.
 pub data Track { chromosomes: Map<Text, Chromosome> = Map() }
