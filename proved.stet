@@ -1,6 +1,7 @@
 // Laws about several calls. This file is only here for its proofs, and users can't import it.
 import half { F16 }
 import ./chromosome { BadRange, Chromosome, Run, Span, is_greater }
+import ./track { Track }
 
 // Each run starts where the one before it ended, and their lengths add up to the chromosome's.
 pub fn runs_cover_every_base(chromosome: Chromosome) -> Bool {
@@ -102,5 +103,17 @@ proof fn counts_a_span(bases: [F16], from: Int, done: Int, span: Span, threshold
   prove every end in done..span.to + 1 {
     bases[from..end].count(value => is_greater(value, threshold))
       == bases[from..done].count(value => is_greater(value, threshold)) + max(end - span.from, 0)
+  }
+}
+
+// A saved track loads back with the same names in the same order, and the same bits in every base.
+pub proof fn loads_back(saved: Track) {
+  claim Track.from_bytes(saved.to_bytes()) == saved
+  claim if Track.from_bytes(saved.to_bytes()) returns loaded {
+    every index in 0..saved.chromosomes.size {
+      loaded.chromosomes.entry_list().get(index) is some(entry)
+        and entry.key == saved.chromosomes.entry_list()[index].key
+        and entry.value.bases == saved.chromosomes.entry_list()[index].value.bases
+    }
   }
 }

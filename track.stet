@@ -1,5 +1,5 @@
 // A track is the coverage of a whole genome.
-part layout, plain_layout
+part layout, plain_layout, proofs/layout
 
 import crc
 import half { F16 }
