@@ -65,3 +65,16 @@ spec fn with_runs(bases: [F16], body: [u8]) -> List<F16>? {
   if bases.size + length > Int.max_value() { return none }
   with_runs(bases + repeated(value, length), body[2 + leb128.end(body[2..], 0)..])
 }
+
+// Whether a file's byte is one of the eight that give a record's size.
+internal spec fn is_in_a_size(file: [u8], at: Int) -> Bool {
+  file.size >= 9 and is_in_a_size_of(file[9..], at - 9)
+}
+
+spec fn is_in_a_size_of(records: [u8], at: Int) -> Bool {
+  decreases records.size
+
+  if records.size < 9 or at < 9 { return 1 <= at < 9 }
+  next = 9 + little_endian(records[1..9]) + 4
+  next <= records.size and is_in_a_size_of(records[next..], at - next)
+}

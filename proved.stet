@@ -117,3 +117,21 @@ pub proof fn loads_back(saved: Track) {
     }
   }
 }
+
+// No file that loads is the start of another that does. So one that's cut off anywhere is refused,
+// and so is one with bytes after its end.
+pub proof fn cut_off_is_refused(file: [u8], size: Int) {
+  require 0 <= size < file.size
+  claim not (Track.from_bytes(file) succeeds and Track.from_bytes(file[..size]) succeeds)
+
+  track.valid_file_has_one_end(file, size)
+}
+
+// Changing any one byte of a file that loads has it refused, unless the byte is in a record's size.
+// That moves where the checksum is read from, and the bytes there could match by chance.
+pub proof fn changed_byte_is_refused(file: [u8], at: Int, byte: u8) {
+  require 0 <= at < file.size, byte != file[at], not track.is_in_a_size(file, at)
+  claim if Track.from_bytes(file) succeeds { Track.from_bytes(file.with_item_at(at, byte)) fails }
+
+  track.change_is_not_valid(file, at, byte)
+}

@@ -1,5 +1,5 @@
 // A track is the coverage of a whole genome.
-part layout, plain_layout, proofs/layout
+part layout, plain_layout, proofs/layout, proofs/damage
 
 import crc
 import half { F16 }
