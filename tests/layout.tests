@@ -1,7 +1,7 @@
 import codec
 import crc
 import half { F16 }
-import ../coverage { Track }
+import ../coverage { Run, Track }
 import ../samples { Values, chromosome_of, depth, minus_zero, sample }
 
 fn small_track() -> Track {
@@ -33,13 +33,32 @@ test "a track is saved and loaded in the documented layout" {
 type DiskFull {}
 
 test "a failed write stops the save" {
+  // There's one write for the header, and three for each of the four records.
+  failing = each(1..=13)
   var writes = 0
   expect small_track().save(_ => {
     writes += 1
-    if writes == 3 { fail DiskFull {} }
+    if writes == failing { fail DiskFull {} }
   }) fails DiskFull {}
 
-  expect writes == 3
+  expect writes == failing
+}
+
+type Unplugged {}
+
+test "a failed read stops the load, even after the last byte" {
+  (file, failing) = (small_file(), each(0..=73))
+  var reads = 0
+  expect Track.load(() => {
+    if reads == failing { fail Unplugged {} }
+    reads += 1
+    copy file[reads - 1..reads]
+  }) fails Unplugged {}
+}
+
+// A track's names and runs, in order, so that a test doesn't rest on the package's `==`.
+fn listed(track: Track) -> List<(Text, List<Run>)> {
+  track.chromosomes.map((name, chromosome) => (name, chromosome.all_runs().list()))
 }
 
 type Chromosomes = List<(Text, Int, Values)> where it.size <= 4
@@ -62,6 +81,7 @@ test "a saved track loads back exactly, from pieces of any size" (
 
   loaded = Track.load(() => pieces.pop_front())
   expect loaded == track and loaded.chromosomes.keys() == track.chromosomes.keys()
+  expect listed(loaded) == listed(track)
 }
 
 test "every bit pattern and the greatest length load back, over several records" {
@@ -69,7 +89,8 @@ test "every bit pattern and the greatest length load back, over several records"
   track.chromosomes["all"] =
     chromosome_of(List.filled_by(0x1_0000, bits => (F16.from_bits(u16(bits)), bits + 1)))
   track.chromosomes["long"] = chromosome_of([(minus_zero, Int.max_value())])
-  expect Track.from_bytes(track.to_bytes()) == track
+  loaded = Track.from_bytes(track.to_bytes())
+  expect loaded == track and listed(loaded) == listed(track)
 }
 
 test "a file that's cut off anywhere is refused" {
