@@ -52,6 +52,17 @@ pub fn Chromosome.mean(self, from: Int, to: Int) -> F64? fails BadRange {
   claim never frees
   claim terminates
 
+  // Whatever the scan does, no F64 is nearer to the exact mean of finite values.
+  claim if succeeds
+      and result is some(mean)
+      and not @bases[from..to].any(value => signed_magnitude(value).abs() == 0x7c00) {
+    rounding.is_nearest(
+      mean,
+      model.sum_of_units(@bases[from..to]),
+      @bases[from..to].count(totals.is_number),
+    )
+  }
+
   @check_range(from, to)
 
   // After each base, the plain scan has the totals of the bases so far.
