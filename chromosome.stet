@@ -145,6 +145,8 @@ pub simd fn Chromosome.append_bases(edit self, values: [F16]) fails TooLong {
   var done = 0, at = 0
   while at + 64 < values.size {
     invariant 0 <= done <= at <= values.size and @bases == old @bases + values[..done]
+
+    // The values from `done` to here are one run.
     invariant every base in done..min(at + 1, values.size) { values[base] == values[done] }
 
     block = values[at..at + 65]

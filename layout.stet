@@ -295,7 +295,6 @@ fn try_append_runs(edit chromosome: Chromosome, body: [u8]) -> Bool {
 
   var at = 0
   while at < body.size {
-    invariant 0 <= at <= body.size
     invariant with_runs(chromosome.bases, body[at..]) == with_runs(old chromosome.bases, body)
 
     bits = body.le16(at) else return false

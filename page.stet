@@ -146,6 +146,8 @@ pub simd fn Page.highest(self, from: Bases, to: Bases) -> Rank {
     invariant from <= done <= to and highest == highest_rank(@bases[from..done])
 
     spec end = min(@run_end(slot), to)
+
+    // This run's bases all have its rank, and extend the part that's done.
     proof model.highest_rank_of_run(@bases, done, end, @values[slot])
     proof model.highest_rank_splits(@bases, from, done, end)
     spec done = end
@@ -181,6 +183,7 @@ pub simd fn Page.count_over(self, from: Bases, to: Bases, bar: Rank) -> Bases {
   for slot in first..last {
     invariant in_runs == model.count_over(@bases[@starts[first]..@starts[slot]], bar)
 
+    // Either all of a run's bases are over the bar, or none is.
     proof model.count_over_run(
       @bases,
       @starts[slot],

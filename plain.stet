@@ -23,6 +23,7 @@ fn Chromosome.plain_mean(self, from: Int, to: Int) -> F64? fails BadRange {
   @check_range(from, to)
   var sum: i128 = 0, numbers = 0, has_infinity = false, has_minus_infinity = false
   for base in from..to {
+    // Each variable describes the bases so far.
     invariant sum == model.sum_of_units(@bases[from..base])
     invariant numbers == @bases[from..base].count(totals.is_number)
     invariant has_infinity == (@bases[from..base].count(totals.is_infinity) > 0)
@@ -30,7 +31,6 @@ fn Chromosome.plain_mean(self, from: Int, to: Int) -> F64? fails BadRange {
 
     value = @value_at(base)
     proof model.totals_of_run(@bases, base, base + 1, value)
-    proof model.totals_split(@bases, from, base, base + 1)
     if is_nan(value) { continue }
     numbers += 1
     match signed_magnitude(value) {

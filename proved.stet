@@ -10,7 +10,6 @@ pub fn runs_cover_every_base(chromosome: Chromosome) -> Bool {
 
   var runs = chromosome.all_runs(), total = 0
   while runs.next() is some(run) {
-    invariant total == runs.at and runs.to == chromosome.length
     decreases runs.to - runs.at
 
     if run.from != total or run.to <= run.from { return false }
@@ -28,7 +27,6 @@ pub fn walk_runs(chromosome: Chromosome, from: Int, to: Int) -> List<Run> fails 
 
   var runs = List<Run>()
   for run in chromosome.runs(from, to) {
-    invariant identical(_rest.chromosome, chromosome) and from <= _rest.at and _rest.to == to
     invariant are_runs_of(runs, chromosome.bases, from, _rest.at)
     invariant if runs.last() is some(last) and _rest.at < to {
       chromosome.bases[_rest.at] != last.value

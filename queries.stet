@@ -191,6 +191,8 @@ proof fn pages_have_the_peak(chromosome: Chromosome, first: Int, end: Int) {
 
   if first < end {
     pages_have_the_peak(chromosome, first, end - 1)
+
+    // The bases split into the last page's and those before it.
     model.highest_rank_splits(chromosome.bases, starts[first], starts[end - 1], starts[end])
   }
 }

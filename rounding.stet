@@ -66,7 +66,6 @@ fn bit_width(number: i128) -> Int {
 
   high = u64(number >> 64)
   proof shift_of_sum(64, high.bit_width())
-  proof if high > 0 { shift_of_sum(64, high.bit_width() - 1) }
   if high > 0 { 64 + high.bit_width() } else { u64(number).bit_width() }
 }
 

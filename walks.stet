@@ -161,6 +161,7 @@ simd fn Runs.skip_to(edit self, bar: Rank, is_over: Bool) {
 
   other_side: Side = if is_over { :not_over } else { :over }
   while @at < @to {
+    // The walk only moves forward, and every base that it has passed is on the other side.
     invariant identical(@chromosome, old @chromosome) and @to == old @to and old @at <= @at <= @to
     invariant @at == @to or @chromosome.run_covers(@index, @slot, @at)
     invariant every base in old @at..@at { (rank_of(bases[base]) > bar) != is_over }

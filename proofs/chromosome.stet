@@ -27,8 +27,6 @@ proof fn page_is_no_shorter(a: Chromosome, b: Chromosome, index: Int) {
   claim a.pages[index].length >= b.pages[index].length
 
   if a.pages[index].length < b.pages[index].length {
-    prove index + 1 < a.pages.size
-    prove a.bases[a.starts.all[index + 1] - 1] != a.bases[a.starts.all[index + 1]]
     page.full_page_is_longest(a.pages[index], b.pages[index])
   }
 }
@@ -38,9 +36,5 @@ proof fn same_pages_have_same_bases(a: Chromosome, b: Chromosome, count: Int) {
   claim a.bases[..a.end_of_pages(count)] == b.bases[..b.end_of_pages(count)]
   decreases count
 
-  if count > 0 {
-    same_pages_have_same_bases(a, b, count - 1)
-    prove a.pages[count - 1] == b.pages[count - 1]
-    prove a.pages[count - 1].bases == b.pages[count - 1].bases
-  }
+  if count > 0 { same_pages_have_same_bases(a, b, count - 1) }
 }

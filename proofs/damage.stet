@@ -5,10 +5,7 @@ internal proof fn valid_file_has_one_end(file: [u8], size: Int) {
   require 0 <= size < file.size
   claim contents_of(file) is none or contents_of(file[..size]) is none
 
-  unfold contents_of(file)
-  unfold contents_of(file[..size])
   if size >= 9 {
-    prove file[..size][..9] == file[..9] and file[..size][9..] == file[9..][..size - 9]
     records_have_one_end([], crc.crc32c_of(0, file[..9]), file[9..], size - 9)
   }
 }
@@ -21,10 +18,6 @@ proof fn records_have_one_end(so_far: [Stored], checksum: u32, bytes: [u8], size
 
   if first_record(checksum, bytes[..size]) is some(record) {
     end = 9 + record.body.size
-    prove bytes[..size][1..9] == bytes[1..9] and bytes[..size][..end] == bytes[..end]
-    prove bytes[..size][end..end + 4] == bytes[end..end + 4]
-    prove first_record(checksum, bytes) == some(Record { ..record, rest: bytes[end + 4..] })
-    prove record.rest == bytes[end + 4..][..size - end - 4]
     if with_record(so_far, record.kind, record.body) is some(next) {
       records_have_one_end(next, record.checksum, bytes[end + 4..], size - end - 4)
     }
@@ -38,13 +31,8 @@ internal proof fn change_is_not_valid(file: [u8], at: Int, byte: u8) {
 
   claim contents_of(file) is none or contents_of(changed) is none
 
-  unfold contents_of(file)
-  unfold contents_of(changed)
   if at >= 9 {
-    prove changed[..9] == file[..9] and changed[9..] == file[9..].with_item_at(at - 9, byte)
     records_show_change([], crc.crc32c_of(0, file[..9]), file[9..], at - 9, byte)
-  } else if file.size >= 9 {
-    prove changed[..9][at] != file[..9][at]
   }
 }
 
@@ -60,25 +48,19 @@ proof fn records_show_change(so_far: [Stored], checksum: u32, bytes: [u8], at: I
 
   if first_record(checksum, bytes) is some(record) {
     end = 9 + record.body.size
-    prove changed[1..9] == bytes[1..9]
     if at < end {
       // The checksum that's worked out has changed.
       prove changed[..end] == bytes[..end].with_item_at(at, byte)
-      prove changed[end..end + 4] == bytes[end..end + 4]
       crc.crc32c_shows_change(checksum, bytes[..end], at, byte)
-      prove first_record(checksum, changed) is none
     } else if at < end + 4 {
       // The one that was saved has changed.
       prove changed[..end] == bytes[..end]
-      prove changed[end..end + 4][at - end] != bytes[end..end + 4][at - end]
       little_endian_same(changed[end..end + 4], bytes[end..end + 4])
-      prove first_record(checksum, changed) is none
     } else {
       // A later record has changed.
       prove changed[..end] == bytes[..end] and changed[end..end + 4] == bytes[end..end + 4]
       prove changed[9..end] == bytes[9..end]
       prove changed[end + 4..] == record.rest.with_item_at(at - end - 4, byte)
-      prove first_record(checksum, changed) == some(Record { ..record, rest: changed[end + 4..] })
       if with_record(so_far, record.kind, record.body) is some(next) {
         records_show_change(next, record.checksum, record.rest, at - end - 4, byte)
       }

@@ -52,17 +52,6 @@ proof fn is_a_record(before: Output, head: [u8], body: [u8], tail: [u8], output:
   require tail.size == 4, little_endian(tail) == output.checksum
   require output.written == before.written + head + body + tail
   claim output.follows(before, head[0], body)
-
-  prove output.written[before.written.size..] == head + body + tail
-  prove every rest: Rest {
-    first_record(before.checksum, head + body + tail + rest.bytes)
-      == some(Record { kind: head[0], body, checksum: output.checksum, rest: rest.bytes })
-  } by {
-    bytes = head + body + tail + rest.bytes
-    end = 9 + body.size
-    prove bytes[1..9] == head[1..9] and bytes[..end] == head + body and bytes[9..end] == body
-    prove bytes[end..end + 4] == tail and bytes[end + 4..] == rest.bytes
-  }
 }
 
 proof fn adds_a_record(before: Output, kind: u8, body: [u8], output: Output) {
@@ -92,10 +81,6 @@ proof fn reads_a_record(before: Output, kind: u8, body: [u8], output: Output, re
     == with_records(before.stored, before.checksum, longer.bytes)
   claim first_record(before.checksum, longer.bytes)
     == some(Record { kind, body, checksum: output.checksum, rest: rest.bytes })
-
-  unfold before.is_open()
-  unfold output.follows(before, kind, body)
-  prove output.written + rest.bytes == before.written + longer.bytes
 }
 
 proof fn adds_a_run(body: [u8], from: [F16], to: [F16], value: F16, length: Int) {
@@ -109,10 +94,10 @@ proof fn adds_a_run(body: [u8], from: [F16], to: [F16], value: F16, length: Int)
     with_runs(from, body + run + rest.bytes) == with_runs(to + repeated(value, length), rest.bytes)
   } by {
     longer = Rest { bytes: run + rest.bytes }
-    prove body + run + rest.bytes == body + longer.bytes
     prove with_runs(from, body + longer.bytes) == with_runs(to, longer.bytes)
+
+    // The reader finds the length and the value that were written.
     leb128.reads_back(longer.bytes[2..], u64(length))
-    prove longer.bytes[run.size..] == rest.bytes
     prove F16.from_bits(u16(longer.bytes[0]) + 256 * u16(longer.bytes[1])) == value
   }
 }
@@ -120,15 +105,9 @@ proof fn adds_a_run(body: [u8], from: [F16], to: [F16], value: F16, length: Int)
 proof fn ends_a_body(body: [u8], from: [F16], to: [F16]) {
   require body_leads(body, from, to)
   claim with_runs(from, body) == some(to)
-
-  nothing = Rest { bytes: [] }
-  prove with_runs(from, body + nothing.bytes) == with_runs(to, nothing.bytes)
 }
 
 proof fn checksums_join(checksum: u32, first: [u8], second: [u8]) {
   claim crc.crc32c_of(crc.crc32c_of(checksum, first), second)
     == crc.crc32c_of(checksum, first + second)
-
-  crc.register_after_split(~checksum, 0x82f6_3b78, first + second, first.size, second.size)
-  crc.register_after_prefix(~checksum, 0x82f6_3b78, first + second, first.size, first.size)
 }

@@ -29,14 +29,6 @@ proof fn same_run(short: Page, long: Page, slot: Slot) {
     same_run(short, long, slot - 1)
     start = short.starts[slot]
     prove short.bases[start] == short.values[slot] and long.bases[start] == short.bases[start]
-    prove slot <= long.last_slot
-    other_start = long.starts[slot]
-    prove long.bases[other_start] == long.values[slot]
-    prove start >= other_start
-    prove long.bases[other_start] == short.bases[other_start]
-    prove start <= other_start
-  } else {
-    prove short.bases[0] == short.values[0] and long.bases[0] == long.values[0]
   }
 }
 
@@ -44,9 +36,6 @@ proof fn same_runs_have_same_bases(a: Page, b: Page) {
   require a.length == b.length, a.starts == b.starts, a.values == b.values
   claim a.bases == b.bases
 
-  prove a.last_slot == 0 or a.starts[a.last_slot] > 0
-  prove b.last_slot == 0 or b.starts[b.last_slot] > 0
-  prove a.last_slot == b.last_slot
   prove every slot in 0..a.last_slot + 1 {
     every base in 0..a.run_end(slot) { a.bases[base] == b.bases[base] }
   }
@@ -58,5 +47,4 @@ pub proof fn full_page_is_longest(full: Page, long: Page) {
   claim long.bases[full.length] == long.bases[full.length - 1]
 
   same_bases_have_same_runs(full, long)
-  prove long.bases[full.length - 1] == full.bases[full.length - 1] == full.values[full.last_slot]
 }
