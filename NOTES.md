@@ -13,16 +13,19 @@
    and so do different NaNs.
 3. A chromosome's runs cover consecutive bases with no gaps or overlaps, and their lengths add up to
    its length.
-4. A range's maximum, mean and bases above a threshold are what a base-by-base scan would find.
+4. A range's maximum, mean and bases above a threshold are what a base-by-base scan would find. A
+   mean is rounded only once, to the nearest F64.
 5. A range that extends past the chromosome's end is refused, and I get no partial answer.
-6. A range query never allocates or frees memory.
+6. A range query always ends, and never allocates or frees memory.
 7. A saved track loads back exactly, and a damaged or cut-off file is refused.
 
 ## Other rules
 - The maximum of 0 and -0 is 0, but 0 isn't above a threshold of -0. Nothing is above a NaN.
+- A mean whose sum is zero is 0, even if every base is -0.
 - A range that has both infinities has a mean of NaN.
 - An empty range is allowed anywhere from base 0 to the chromosome's end.
 - A run of length 0 adds nothing, whether it's appended or in a file. Equal neighbors in a file merge.
 - A chromosome's name is any text, and is compared exactly. Chromosomes are saved in the order in
   which they were added, including empty ones.
+- Two tracks are `==` if they have the same chromosomes under the same names, in any order.
 - A file is refused if it names a chromosome twice, or has bytes after its end.

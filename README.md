@@ -41,7 +41,7 @@ inside the chromosome fails with `BadRange`.
 | `append(value)`, `append_bases(values)` | Appends one base, or a batch, which is faster |
 | `append_run(value, length)` | Appends `length` bases of one value |
 | `length`, `get(base)` | The number of bases, and one base's value or none |
-| `mean(from, to)` | The mean, as an F64. It's summed exactly, and only rounded at the end |
+| `mean(from, to)` | The F64 that's nearest to the exact mean |
 | `maximum(from, to)` | The largest value |
 | `count_above(from, to, threshold)` | How many bases are greater than the threshold |
 | `spans_above(from, to, threshold)` | Where those bases are, as an iterator of `{ from, to }` |
@@ -81,21 +81,41 @@ slow/whole_genome.sh runs bench/main.stet on a simulated 30x human genome, with 
 
 - A chromosome holds exactly the bits that were appended, in order. An append fails only if the
   length would pass 2^63 - 1, and then changes no base.
+- Two chromosomes are `==` exactly when they have the same bits in every base, however they were
+  appended.
 - The runs cover consecutive bases with no gaps or overlaps, and their lengths add up to the
   chromosome's. Neighboring bases share a run exactly when their bits are equal.
 - `maximum`, `mean` and `count_above` give the same answers as the base-by-base scans in plain.stet.
-  `spans_above` gives all the bases above the threshold and no others, in spans that never touch.
+- A mean of finite values is the F64 that's nearest to their exact mean, and a tie goes to the even
+  one. That holds however long the range is.
+- A whole walk of `spans_above` gives all the range's bases above the threshold and no others, in
+  order, in spans that never touch. Their lengths add up to `count_above`.
 - A range is refused exactly when it isn't inside the chromosome.
-- No query allocates or frees memory, and nor does stepping through runs or spans.
+- Every query ends, and so does a loop over runs or spans. No query allocates or frees memory, and
+  nor does stepping through runs or spans.
+- What `to_bytes` returns, `from_bytes` loads back with the same names in the same order, and the
+  same bits in every base. Both of them end.
+- `from_bytes` accepts exactly the files that the plain reader in plain_layout.stet does. If it accepts
+  a file, it refuses that file cut off anywhere, with bytes added at its end, or with any one byte
+  changed that isn't in a record's size.
 - No range and no file can make this package's own code index out of range or overflow.
+
+The laws about several calls are in proved.stet. The proofs assume that memory doesn't run out, and
+rely on what Stet's own `crc` and `leb128` claim.
 
 ## What's only tested
 
-- The proofs see a half float as its bits. That those are ordered and valued as real floats are is
-  tested on all 65,536 of them. The last step of a mean, from exact totals to an F64, is tested
-  against a scan in floating point.
-- Saving and loading: that a track loads back exactly, that the bytes follow the layout, and that a
-  cut-off or damaged file is refused. Damage is found by CRC-32C, which doesn't stop a forgery.
-- Finding a chromosome by its name, and `==` on chromosomes and tracks.
+- The proofs see floats as their bits. That half floats are ordered and valued as the proofs take
+  them to be is tested on all 65,536 of them. What they take "nearest F64" to mean is tested against
+  the processor's division, and against exact fractions.
+- `save` and `load` themselves, which are two lines each. The writer and the reader that they call
+  are those of `to_bytes` and `from_bytes`, and the reader is proved for pieces of any size. That a
+  failed write or read is passed on is tested. `load` goes on for as long as its pieces do.
+- That plain_layout.stet is the layout that layout.stet describes, by a file worked out by hand.
+- Which `BadFile` a refusal gives, and its offset.
+- Other damage: a changed size, several changed bytes, and records that were lost, repeated or
+  swapped. That can't be proved, since CRC-32C misses about one such change in 4 billion, and doesn't
+  stop a forgery.
+- Finding a chromosome by its name.
 
 A negative length for `append_run` is checked at run time, and panics.

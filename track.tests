@@ -10,3 +10,12 @@ test "each name has its own chromosome, and they stay in order" {
   expect (try track.get("chr1")).length == 5
   expect track.get("chrx") is none
 }
+
+test "tracks are equal if their names have the same chromosomes, in any order" {
+  var a = Track {}, b = Track {}
+  for name in ["chr1", "chr2"] { a.get_or_add(name).append(depth(1.0)) }
+  for name in ["chr2", "chr1"] { b.get_or_add(name).append(depth(1.0)) }
+  expect a == b
+  b.get_or_add("chr2").append(depth(1.0))
+  expect a != b
+}
