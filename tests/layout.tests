@@ -116,6 +116,12 @@ test "a refusal says what's wrong, and where" {
   expect Track.from_bytes(file[..26] + file[46..]) fails :wrong_checksum(26)
 }
 
+test "a file that's shorter than the header is only cut off if it starts as a track does" {
+  expect Track.from_bytes("404\n") fails :not_a_track
+  expect Track.from_bytes("COVTRACE") fails :not_a_track
+  expect Track.from_bytes("COV") fails :cut_off
+}
+
 // Returns a file whose checksums are right, whatever its records hold.
 fn file_of(records: [(u8, List<u8>)]) -> List<u8> {
   var file = concat(["COVTRACK", [1]])
