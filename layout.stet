@@ -188,6 +188,7 @@ pub fn Track.load<E>(next_piece: fn() -> List<u8>? fails E | BadFile) -> Track f
 pub fn Track.from_bytes(bytes: [u8]) -> Track fails BadFile {
   claim if succeeds { contents_of(bytes) == some(result.contents()) }
   claim if fails { contents_of(bytes) is none }
+  claim (fails BadFile.not_a_track) == is_another_kind(bytes)
   claim terminates
 
   var input = Input.new(proof_only(bytes))
@@ -205,11 +206,13 @@ fn read_track<E>(edit input: Input, piece_at: fn(Int) -> List<u8>? fails E | Bad
   claim input.file == old input.file
   claim if input.is_file and succeeds { contents_of(input.file) == some(result.contents()) }
   claim if input.is_file and fails { contents_of(input.file) is none }
+  claim if input.is_file { (fails BadFile.not_a_track) == is_another_kind(input.file) }
 
   var track = Track {}
   var checksum = read_header(edit input, piece_at)
   loop {
     invariant input.file == old input.file
+    invariant if input.is_file { not is_another_kind(input.file) }
     invariant if input.is_file {
       contents_of(input.file) == with_records(track.contents(), checksum, input.rest())
     }
@@ -235,6 +238,8 @@ fn read_header<E>(edit input: Input, piece_at: fn(Int) -> List<u8>? fails E | Ba
     contents_of(input.file) == if succeeds { with_records([], result, input.rest()) } else { none }
   }
 
+  claim if input.is_file { (fails BadFile.not_a_track) == is_another_kind(input.file) }
+
   header = input.read(u64(magic.size + 1), piece_at)
   if not header.starts_with(magic) { fail BadFile.not_a_track }
   if header[magic.size] != version { fail BadFile.unknown_version(header[magic.size]) }
@@ -249,6 +254,7 @@ fn read_record<E>(
 ) -> (u8, List<u8>) fails E | BadFile {
   claim input.file == old input.file and (old input.is_file or not input.is_file)
   claim if succeeds { input.offset > old input.offset }
+  claim if input.is_file { never (fails BadFile.not_a_track) }
   claim if input.is_file {
     if first_record(old checksum, (old input).rest()) is some(record) {
       succeeds
@@ -357,7 +363,10 @@ fn Input.read<E>(edit self, size: u64, piece_at: fn(Int) -> List<u8>? fails E | 
     fails E | BadFile {
   claim if succeeds { result.size == size and @offset == old @offset + size }
   claim @file == old @file and (old @is_file or not @is_file)
-  claim if @is_file { succeeds == (old @offset + size <= @file.size) }
+  claim if @is_file {
+    if old @offset + size <= @file.size { succeeds } else { fails BadFile.cut_off }
+  }
+
   claim if @is_file and succeeds { result == @file[old @offset..@offset] }
 
   var bytes = List<u8>()

@@ -18,6 +18,12 @@ internal spec fn contents_of(file: [u8]) -> List<Stored>? {
   with_records([], crc.crc32c_of(0, file[..9]), file[9..])
 }
 
+// Whether a file differs from "COVTRACK" before either of them ends, so that it can't be a track or
+// the start of one.
+spec fn is_another_kind(file: [u8]) -> Bool {
+  any at in 0..min(file.size, 8) { file[at] != "COVTRACK".bytes[at] }
+}
+
 // Adds the records in the rest of a file, given the checksum of what came before.
 spec fn with_records(so_far: [Stored], checksum: u32, bytes: [u8]) -> List<Stored>? {
   decreases bytes.size
