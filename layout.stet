@@ -240,10 +240,17 @@ fn read_header<E>(edit input: Input, piece_at: fn(Int) -> List<u8>? fails E | Ba
 
   claim if input.is_file { (fails BadFile.not_a_track) == is_another_kind(input.file) }
 
-  header = input.read(u64(magic.size + 1), piece_at)
-  if not header.starts_with(magic) { fail BadFile.not_a_track }
-  if header[magic.size] != version { fail BadFile.unknown_version(header[magic.size]) }
-  crc.crc32c(0, header)
+  // This goes a byte at a time, so that a short file of another kind isn't taken to be cut off.
+  for at in 0..magic.size {
+    invariant input.file == old input.file and input.offset == at
+    invariant if input.is_file { input.file[..at] == magic.bytes[..at] }
+
+    if input.read(1, piece_at)[0] != magic[at] { fail BadFile.not_a_track }
+  }
+
+  number = input.read(1, piece_at)[0]
+  if number != version { fail BadFile.unknown_version(number) }
+  crc.crc32c(0, concat([magic, [version]]))
 }
 
 // Returns a record's kind and body, and adds it to the checksum.
