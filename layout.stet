@@ -181,7 +181,7 @@ BadFile is Shown {
 pub fn Track.load<E>(next_piece: fn() -> List<u8>? fails E | BadFile) -> Track fails E | BadFile {
   // What's claimed of `read_track` holds for any file, so it doesn't matter which is named here.
   var input = Input.new(proof_only([]))
-  read_track(edit input, _ => next_piece())
+  read_track(edit input, next_piece)
 }
 
 // Loads a track from a whole file.
@@ -191,16 +191,19 @@ pub fn Track.from_bytes(bytes: [u8]) -> Track fails BadFile {
   claim (fails BadFile.not_a_track) == is_another_kind(bytes)
   claim terminates
 
-  var input = Input.new(proof_only(bytes))
-  read_track(edit input, offset => {
-    invariant input.is_file
+  var input = Input.new(proof_only(bytes)), given = 0
+  read_track(edit input, () => {
+    invariant input.is_file and input.file == bytes and given == input.received() <= bytes.size
 
-    if 0 <= offset < bytes.size { copy bytes[offset..].first_items(record_size) } else { none }
+    if given == bytes.size { return none }
+    piece = bytes[given..].first_items(record_size)
+    given += piece.size
+    copy piece
   })
 }
 
 // However a file is split into pieces, this loads what it holds, or refuses it if it isn't valid.
-fn read_track<E>(edit input: Input, piece_at: fn(Int) -> List<u8>? fails E | BadFile) -> Track
+fn read_track<E>(edit input: Input, next_piece: fn() -> List<u8>? fails E | BadFile) -> Track
     fails E | BadFile {
   proved require input.offset == 0
   claim input.file == old input.file
@@ -209,7 +212,7 @@ fn read_track<E>(edit input: Input, piece_at: fn(Int) -> List<u8>? fails E | Bad
   claim if input.is_file { (fails BadFile.not_a_track) == is_another_kind(input.file) }
 
   var track = Track {}
-  var checksum = read_header(edit input, piece_at)
+  var checksum = read_header(edit input, next_piece)
   loop {
     invariant input.file == old input.file
     invariant if input.is_file { not is_another_kind(input.file) }
@@ -220,17 +223,17 @@ fn read_track<E>(edit input: Input, piece_at: fn(Int) -> List<u8>? fails E | Bad
     decreases Int.max_value() - input.offset
 
     offset = input.offset
-    (kind, body) = read_record(edit input, edit checksum, piece_at)
+    (kind, body) = read_record(edit input, edit checksum, next_piece)
     if kind == 'E' and body.is_empty() { break }
     if not track.try_apply(kind, body) { fail BadFile.bad_record(offset) }
   }
 
-  if input.has_more(piece_at) { fail BadFile.extra_bytes(input.offset) }
+  if input.has_more(next_piece) { fail BadFile.extra_bytes(input.offset) }
   track
 }
 
 // Returns the header's checksum.
-fn read_header<E>(edit input: Input, piece_at: fn(Int) -> List<u8>? fails E | BadFile) -> u32
+fn read_header<E>(edit input: Input, next_piece: fn() -> List<u8>? fails E | BadFile) -> u32
     fails E | BadFile {
   proved require input.offset == 0
   claim input.file == old input.file
@@ -245,10 +248,10 @@ fn read_header<E>(edit input: Input, piece_at: fn(Int) -> List<u8>? fails E | Ba
     invariant input.file == old input.file and input.offset == at
     invariant if input.is_file { input.file[..at] == magic.bytes[..at] }
 
-    if input.read(1, piece_at)[0] != magic[at] { fail BadFile.not_a_track }
+    if input.read(1, next_piece)[0] != magic[at] { fail BadFile.not_a_track }
   }
 
-  number = input.read(1, piece_at)[0]
+  number = input.read(1, next_piece)[0]
   if number != version { fail BadFile.unknown_version(number) }
   crc.crc32c(0, concat([magic, [version]]))
 }
@@ -257,7 +260,7 @@ fn read_header<E>(edit input: Input, piece_at: fn(Int) -> List<u8>? fails E | Ba
 fn read_record<E>(
   edit input: Input,
   edit checksum: u32,
-  piece_at: fn(Int) -> List<u8>? fails E | BadFile,
+  next_piece: fn() -> List<u8>? fails E | BadFile,
 ) -> (u8, List<u8>) fails E | BadFile {
   claim input.file == old input.file and (old input.is_file or not input.is_file)
   claim if succeeds { input.offset > old input.offset }
@@ -275,12 +278,12 @@ fn read_record<E>(
   }
 
   offset = input.offset
-  head = input.read(head_size, piece_at)
-  body = input.read(head.load_le64(1), piece_at)
+  head = input.read(head_size, next_piece)
+  body = input.read(head.load_le64(1), next_piece)
   proof loads_64(head, 1)
   proof checksums_join(checksum, head, body)
   checksum = crc.crc32c(crc.crc32c(checksum, head), body)
-  saved = input.read(checksum_size, piece_at)
+  saved = input.read(checksum_size, next_piece)
   proof loads_32(saved, 0)
   if saved.load_le32(0) != checksum { fail BadFile.wrong_checksum(offset) }
 
@@ -342,13 +345,16 @@ fn Input.new(file: ProofOnly<List<u8>>) -> Input {
 // The part of the file that hasn't been read.
 spec fn Input.rest(self) -> [u8] { @file[min(@offset, @file.size)..] }
 
-fn Input.has_more<E>(edit self, piece_at: fn(Int) -> List<u8>? fails E) -> Bool fails E {
+// How many bytes have arrived, whether they've been read or not.
+spec fn Input.received(self) -> Int { @offset + @piece.size - @used }
+
+fn Input.has_more<E>(edit self, next_piece: fn() -> List<u8>? fails E) -> Bool fails E {
   claim @file == old @file and @offset == old @offset and (old @is_file or not @is_file)
   claim if succeeds { result == (@used < @piece.size) }
   claim if @is_file { succeeds and result == (@offset < @file.size) }
 
   while @used == @piece.size {
-    next = piece_at(@offset) catch failure {
+    next = next_piece() catch failure {
       @is_file = proof_only(false)
       fail failure
     }
@@ -366,7 +372,7 @@ fn Input.has_more<E>(edit self, piece_at: fn(Int) -> List<u8>? fails E) -> Bool 
 }
 
 // Memory grows only as bytes arrive, since a damaged file may give any size.
-fn Input.read<E>(edit self, size: u64, piece_at: fn(Int) -> List<u8>? fails E | BadFile) -> List<u8>
+fn Input.read<E>(edit self, size: u64, next_piece: fn() -> List<u8>? fails E | BadFile) -> List<u8>
     fails E | BadFile {
   claim if succeeds { result.size == size and @offset == old @offset + size }
   claim @file == old @file and (old @is_file or not @is_file)
@@ -382,7 +388,7 @@ fn Input.read<E>(edit self, size: u64, piece_at: fn(Int) -> List<u8>? fails E | 
     invariant bytes.size <= size and @offset == old @offset + bytes.size
     invariant if @is_file { bytes == @file[old @offset..@offset] }
 
-    if not @has_more(piece_at) { fail BadFile.cut_off }
+    if not @has_more(next_piece) { fail BadFile.cut_off }
     count = Int(min(size - u64(bytes.size), u64(@piece.size - @used)))
     bytes.extend(@piece[@used..@used + count])
     @used += count

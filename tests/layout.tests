@@ -93,6 +93,14 @@ test "every bit pattern and the greatest length load back, over several records"
   expect loaded == track and listed(loaded) == listed(track)
 }
 
+test "a piece may be larger than a record, or be the whole file" {
+  var track = Track {}
+  track.chromosomes["a"] = chromosome_of(List.filled_by(50_000, i => (depth(F32(i % 3)), 1)))
+  bytes = track.to_bytes()
+  var pieces = bytes.chunks(each(65_537, 100_000, bytes.size))
+  expect Track.load(() => copy try pieces.next()) == track
+}
+
 test "a file that's cut off anywhere is refused" {
   file = small_file()
   for size in 0..file.size { expect Track.from_bytes(file[..size]) fails :cut_off }
