@@ -1,6 +1,8 @@
 // Laws about several calls. This file is only here for its proofs, and users can't import it.
 import half { F16 }
-import ./chromosome { BadRange, Chromosome, Run, Span, is_greater }
+import ./chromosome { BadRange, Chromosome, Run, Span, TooLong, is_greater }
+import ./model { repeated }
+import ./page { Bases }
 import ./track { Track }
 
 // Each run starts where the one before it ended, and their lengths add up to the chromosome's.
@@ -102,6 +104,30 @@ proof fn counts_a_span(bases: [F16], from: Int, done: Int, span: Span, threshold
     bases[from..end].count(value => is_greater(value, threshold))
       == bases[from..done].count(value => is_greater(value, threshold)) + max(end - span.from, 0)
   }
+}
+
+// Appends to a chromosome by its name, as a caller would. The run goes after the bases that had
+// exactly that name, and no other chromosome changes or moves.
+pub fn append_by_name(edit track: Track, name: Str, value: F16, length: Bases) fails TooLong {
+  spec earlier = if (old track).get(name) is some(known) { known.bases } else { [] }
+  spec names = (old track).chromosomes.keys()
+
+  claim succeeds == (earlier.size + length <= Int.max_value())
+  claim track.get(name) is some(found)
+    and found.bases == if succeeds { earlier + repeated(value, length) } else { earlier }
+  claim every other: Text {
+    other == name or identical(track.get(other), (old track).get(other))
+  }
+
+  claim track.chromosomes.keys() == if names.has(name) { names } else { names + [name] }
+
+  track.get_or_add(name).append_run(value, length)
+}
+
+// A name finds the chromosome that has exactly that name, and nothing if there isn't one.
+pub proof fn finds_by_name(track: Track, name: Str) {
+  claim (track.get(name) is none) == (every key, _ in track.chromosomes { key != name })
+  claim every key, chromosome in track.chromosomes { identical(track.get(key), some(chromosome)) }
 }
 
 // A saved track loads back with the same names in the same order, and the same bits in every base.

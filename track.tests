@@ -11,6 +11,25 @@ test "each name has its own chromosome, and they stay in order" {
   expect track.get("chrx") is none
 }
 
+test "names that look alike are different chromosomes" {
+  names: List<Text> = [
+    "chr1",
+    "Chr1",
+    "chr1 ",
+    " chr1",
+    "chr1\n",
+    "chr01",
+    "1",
+    "",
+    "\u{e9}",
+    "e\u{301}",
+  ]
+  var track = Track {}
+  for index, name in names { track.get_or_add(name).append_run(depth(1.0), index) }
+  expect track.chromosomes.keys() == names
+  for index, name in names { expect track.get(name)?.length == index }
+}
+
 test "tracks are equal if their names have the same chromosomes, in any order" {
   var a = Track {}, b = Track {}
   for name in ["chr1", "chr2"] { a.get_or_add(name).append(depth(1.0)) }
