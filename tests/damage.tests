@@ -60,6 +60,7 @@ test "a long file that's cut off at or near the end of any record is refused" {
 }
 
 test "a long file with a bit flipped at either end of any record is refused" {
+  set_time_limit(120s)
   file = long_file()
   for at in edges_of(file) {
     for bit in 0..8 { expect Track.from_bytes(flipped(file, at, bit)) fails _ }
