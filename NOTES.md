@@ -5,6 +5,19 @@
   a NaN is a base with no data, as in bigWig. The mean and the maximum leave it out, and it's above
   no threshold. The other choice is that one NaN makes a whole range's mean and maximum NaN.
 - **Are "the bases above a threshold" a count or positions?** Both are offered. "Above" is strict.
+- **Do your depths reach 65,520, as amplicons' can?** A half float makes that infinity, and one such
+  base makes the mean of any range around it infinite. Here an infinity is stored like any value. The
+  other choices are to refuse it, or to have callers scale their depths.
+- **Will tracks be loaded from people you don't trust?** Loading has no memory limit, and a valid 5 MB
+  file of long runs takes 600 MB. The other choice is a limit that the caller passes.
+- **Should an empty piece end `load`?** Here only none does, as in Stet's streams, so a source that
+  ends by returning empty pieces hangs it. The other choice would refuse good files from sources that
+  give an empty piece midway, as `save` does.
+- **Should a record's size have its own checksum?** Here a size that's damaged upward is refused only
+  after the rest of the file is in memory, and as `cut_off`. A checksum would report it at once as
+  damage, but needs a new version of the layout.
+- **Should a negative length fail, and not panic?** Here `append_run` takes it as the caller's mistake.
+  A caller that works out gaps from an unsorted bedGraph would stop there, unless it checks first.
 
 ## Rules that must always hold
 1. Every base reads back with exactly the bits that I appended, and appending never changes an
@@ -28,4 +41,5 @@
 - A chromosome's name is any text, and is compared exactly. Chromosomes are saved in the order in
   which they were added, including empty ones.
 - Two tracks are `==` if they have the same chromosomes under the same names, in any order.
+- An empty file is refused as cut off.
 - A file is refused if it names a chromosome twice, or has bytes after its end.

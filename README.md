@@ -56,15 +56,24 @@ inside the chromosome fails with `BadRange`.
 - **A NaN is a base with no data.** Queries leave it out, so `mean` and `maximum` return none for a
   range that's empty or all NaN.
 - **Half floats are coarse.** `F16.from_f32` keeps whole depths exact up to 2,048, rounds larger ones,
-  and turns 65,520 or more into infinity. A range that has an infinity has an infinite mean.
+  and turns 65,520 or more into infinity. A range that has an infinity has an infinite mean. A
+  threshold is a half float too, so one of 2,051 is 2,052.
+- **`load` reads until `next_piece` returns none.** An empty piece isn't the end, so if your source
+  ends by reading 0 bytes, return none for that, or `load` will never finish.
+- **`cut_off` can also mean damage.** A record whose size was made too large looks the same.
 - The file's layout is described at the top of layout.stet.
 
 ## Size and speed
 
-A run takes about 5 bytes of memory and 3 on disk. Runs are kept in pages of up to 128, with a summary
-of each page, so `mean` and `maximum` take logarithmic time. The threshold queries visit each page's
-summary in the range, and read only the pages that the threshold cuts through. A run of 65,536 bases or
-more ends its page, which takes about 640 bytes however few runs it has.
+Runs are kept in pages, with a summary of each page, so `mean` and `maximum` take logarithmic time. The
+threshold queries visit each page's summary in the range, and read only the pages that the threshold
+cuts through.
+
+A page takes about 640 bytes however few runs it has, and is full at 128 runs or 65,536 bases. So a run
+takes about 5 bytes of memory if runs are short, as in per-base coverage, but 90 if they're 10,000
+bases long, and a whole page from 65,536 on. A chromosome that has any bases takes 900 bytes or more.
+On disk a run takes 3 to 5 bytes, unless it has millions of bases. So a file can need over 100 times
+its size in memory, and loading sets no limit.
 
 slow/whole_genome.sh runs bench/main.stet on a simulated 30x human genome, with 3.1 billion bases in
 945 million runs. On one core of a virtual Xeon:
@@ -81,6 +90,8 @@ slow/whole_genome.sh runs bench/main.stet on a simulated 30x human genome, with 
 
 - A chromosome holds exactly the bits that were appended, in order. An append fails only if the
   length would pass 2^63 - 1, and then changes no base.
+- A name finds the chromosome that has exactly that name. Appending by name changes no other
+  chromosome.
 - Two chromosomes are `==` exactly when they have the same bits in every base, however they were
   appended.
 - The runs cover consecutive bases with no gaps or overlaps, and their lengths add up to the
@@ -92,12 +103,16 @@ slow/whole_genome.sh runs bench/main.stet on a simulated 30x human genome, with 
   order, in spans that never touch. Their lengths add up to `count_above`.
 - A range is refused exactly when it isn't inside the chromosome.
 - Every query ends, and so does a loop over runs or spans. No query allocates or frees memory, and
-  nor does stepping through runs or spans.
+  nor does stepping through runs or spans. That's checked in this package's own native build. To have
+  it checked in yours, write `claim never allocates` on your function. JavaScript isn't covered.
 - What `to_bytes` returns, `from_bytes` loads back with the same names in the same order, and the
   same bits in every base. Both of them end.
 - `from_bytes` accepts exactly the files that the plain reader in plain_layout.stet does. If it accepts
   a file, it refuses that file cut off anywhere, with bytes added at its end, or with any one byte
   changed that isn't in a record's size.
+- `from_bytes` says `not_a_track` exactly when a file doesn't start as a track does, however short it is.
+- The reader behind `load` accepts the same files and gives the same track, however a file is split
+  into pieces.
 - No range and no file can make this package's own code index out of range or overflow.
 
 The laws about several calls are in proved.stet. The proofs assume that memory doesn't run out, and
@@ -109,13 +124,11 @@ rely on what Stet's own `crc` and `leb128` claim.
   them to be is tested on all 65,536 of them. What they take "nearest F64" to mean is tested against
   the processor's division, and against exact fractions.
 - `save` and `load` themselves, which are two lines each. The writer and the reader that they call
-  are those of `to_bytes` and `from_bytes`, and the reader is proved for pieces of any size. That a
-  failed write or read is passed on is tested. `load` goes on for as long as its pieces do.
+  are those of `to_bytes` and `from_bytes`. That a failed write or read is passed on is tested.
 - That plain_layout.stet is the layout that layout.stet describes, by a file worked out by hand.
-- Which `BadFile` a refusal gives, and its offset.
+- Which of the other `BadFile`s a refusal gives, and its offset.
 - Other damage: a changed size, several changed bytes, and records that were lost, repeated or
   swapped. That can't be proved, since CRC-32C misses about one such change in 4 billion, and doesn't
   stop a forgery.
-- Finding a chromosome by its name.
 
 A negative length for `append_run` is checked at run time, and panics.

@@ -177,7 +177,8 @@ BadFile is Shown {
   }
 }
 
-// Loads a track from `next_piece`, which returns the file in pieces of any size, and then none.
+// Loads a track from `next_piece`, which returns the file in pieces of any size, and then none. An
+// empty piece doesn't end the file.
 pub fn Track.load<E>(next_piece: fn() -> List<u8>? fails E | BadFile) -> Track fails E | BadFile {
   // What's claimed of `read_track` holds for any file, so it doesn't matter which is named here.
   var input = Input.new(proof_only([]))
