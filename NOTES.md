@@ -1,23 +1,9 @@
 # Notes
 
 ## Open questions
-- **What does a NaN mean in a query?** SPEC.md has NaNs stored, but doesn't say how they count. Here
-  a NaN is a base with no data, as in bigWig. The mean and the maximum leave it out, and it's above
-  no threshold. The other choice is that one NaN makes a whole range's mean and maximum NaN.
-- **Are "the bases above a threshold" a count or positions?** Both are offered. "Above" is strict.
-- **Do your depths reach 65,520, as amplicons' can?** A half float makes that infinity, and one such
-  base makes the mean of any range around it infinite. Here an infinity is stored like any value. The
-  other choices are to refuse it, or to have callers scale their depths.
-- **Will tracks be loaded from people you don't trust?** Loading has no memory limit, and a valid 5 MB
-  file of long runs takes 600 MB. The other choice is a limit that the caller passes.
-- **Should an empty piece end `load`?** Here only none does, as in Stet's streams, so a source that
-  ends by returning empty pieces hangs it. The other choice would refuse good files from sources that
-  give an empty piece midway, as `save` does.
-- **Should a record's size have its own checksum?** Here a size that's damaged upward is refused only
-  after the rest of the file is in memory, and as `cut_off`. A checksum would report it at once as
-  damage, but needs a new version of the layout.
-- **Should a negative length fail, and not panic?** Here `append_run` takes it as the caller's mistake.
-  A caller that works out gaps from an unsorted bedGraph would stop there, unless it checks first.
+- **Is a bedGraph name that holds a CR malformed?** The ticket says that such a name can't be read
+  back, but its rules for reading don't mention one. Here it's malformed, since a stray CR would
+  otherwise start a second chromosome that looks like the first, and that couldn't be written again.
 
 ## Rules that must always hold
 1. Every base reads back with exactly the bits that I appended, and appending never changes an
@@ -31,6 +17,10 @@
 5. A range that extends past the chromosome's end is refused, and I get no partial answer.
 6. A range query always ends, and never allocates or frees memory.
 7. A saved track loads back exactly, and a damaged or cut-off file is refused.
+8. If I write a track as bedGraph and read it back with its sizes and the same gap value (any, if I
+   gave none), every base has the same bits, except that a NaN may become another NaN.
+9. However bedGraph text is split into pieces, I get the same track or the same refusal.
+10. No text crashes the bedGraph reader, and a refusal gives no partial track.
 
 ## Other rules
 - The maximum of 0 and -0 is 0, but 0 isn't above a threshold of -0. Nothing is above a NaN.
@@ -43,3 +33,37 @@
 - Two tracks are `==` if they have the same chromosomes under the same names, in any order.
 - An empty file is refused as cut off.
 - A file is refused if it names a chromosome twice, or has bytes after its end.
+
+Reading bedGraph:
+- A line has a name, a start, an end and a value, with one or more tabs or spaces between them. Those
+  before the first field or after the last are ignored.
+- A line ends in LF or CRLF, which the last may lack. A CR with no LF after it isn't a line end.
+- A line is skipped if it has no fields, or its first begins with `#` or is exactly `track` or
+  `browser`. The rest of it can be any bytes.
+- A name is UTF-8 with no CR. A byte order mark is part of the first field, like any character.
+- Start and end are decimal digits, start is less than end, and end is at most 2^63 - 1.
+- A value is a decimal number with an optional sign, point and exponent, such as `.5` or `+5.E-1`, or
+  `nan`, `-nan`, `inf` or `-inf` in any case. `+inf` and `infinity` are malformed.
+- A number is rounded to the nearest F64 and then to the nearest half float, with ties to even. One
+  that would become infinite is too large, and one that becomes zero keeps its sign.
+- `nan` has the bits 0x7e00, and `-nan` has 0xfe00.
+- Chromosomes may be interleaved, but no line may start before the end of its chromosome's last one.
+- Bases that no line covers get the gap value, with exactly its bits.
+- Without sizes, chromosomes come in order of first appearance, and each ends where its last line
+  does. With sizes, even an empty list, the track has exactly those chromosomes, in that order and of
+  those lengths.
+- Sizes that repeat a name or have a negative length are refused before any text is read.
+- A refusal gives the first bad line's number, counting every line from 1. A line with several faults
+  gets the first of: malformed, value too large, out of order, not in the sizes, past the end.
+
+Writing bedGraph:
+- Each run is one line, with single tabs and LF, in the track's order, with no header.
+- Runs with exactly the gap value's bits are left out. If it's a NaN, every NaN is.
+- A value has the fewest decimal places that read back as the same bits, and no exponent. Of those
+  it's the nearest, and a tie goes to the even last digit. The others are `-0`, `inf`, `-inf` and `nan`.
+- A track is refused before anything is written if a name is empty, holds a space, tab, CR or LF, or
+  would make its line be skipped. That's so even if the chromosome would have no lines. The refusal
+  names the first such chromosome.
+
+In both directions, a failed read or write is passed on, and a long run or gap costs no time per base.
+In pieces, a whole genome's text is never held in memory.
