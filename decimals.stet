@@ -21,3 +21,55 @@ fn parse_word(field: [u8]) -> F16 fails ParseError {
 }
 
 fn is_infinite(value: F16) -> Bool { totals.is_infinity(value) or totals.is_minus_infinity(value) }
+
+// Appends the shortest text that `parse` reads as the same bits, or "nan" for any NaN.
+pub fn put(edit text: Text, value: F16) {
+  if not totals.is_number(value) { return text.add("nan") }
+  if value.bits() >= 0x8000 { text.push('-') }
+  if is_infinite(value) { return text.add("inf") }
+
+  Digits { number, places } = shortest(F16.from_bits(value.bits() & 0x7fff))
+  text.add_int(number / powers_of_ten[places])
+  if places > 0 {
+    text.push('.')
+    text.add_padded(number % powers_of_ten[places], places)
+  }
+}
+
+// Half floats are at least 2^-24 apart, so this many places tell any two apart.
+const max_places = 8
+const powers_of_ten = [1, 10, 100, 1000, 10_000, 100_000, 1_000_000, 10_000_000, 100_000_000]
+
+type Places = Int where 0 <= it <= max_places
+
+// A decimal number without its point, and how many of its digits come after the point.
+data Digits { number: Int, places: Places }
+
+// Returns the nearest of the decimals with the fewest places that read back as a finite magnitude.
+fn shortest(magnitude: F16) -> Digits {
+  for places in 0..max_places {
+    (nearer, farther) = neighbors(magnitude, places)
+    if nearer.reads_as(magnitude) { return nearer }
+
+    // Half floats are twice as far apart above a power of two as below it, so the farther decimal
+    // can read back where the nearer doesn't.
+    if farther.reads_as(magnitude) { return farther }
+  }
+
+  neighbors(magnitude, max_places).0
+}
+
+// Returns the decimals on each side of a magnitude, the nearer first. A tie goes to the even one.
+inline fn neighbors(magnitude: F16, places: Places) -> (Digits, Digits) {
+  // This is exact, in units of 2^-24 of the last place.
+  scaled = i128(totals.units_of(magnitude)) * powers_of_ten[places]
+  (number, rest) = (Int(scaled >> 24), scaled & 0xff_ffff)
+  (below, above) = (Digits { number, places }, Digits { number: number + 1, places })
+  is_below = rest < 0x80_0000 or (rest == 0x80_0000 and number % 2 == 0)
+  if is_below { (below, above) } else { (above, below) }
+}
+
+// Both sides of the division are exact, so it gives the same F64 as parsing the digits would.
+inline fn Digits.reads_as(self, magnitude: F16) -> Bool {
+  F16.from_f64(F64(@number) / F64(powers_of_ten[@places])) == magnitude
+}
