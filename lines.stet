@@ -1,0 +1,47 @@
+// Single lines of bedGraph text.
+import ./chromosome { Run }
+import ./decimals
+
+// Why a line was refused. One that has several faults gets the first of these.
+pub type LineFault = malformed | value_too_large | out_of_order
+
+// What a line says: that some bases of a chromosome have a value.
+pub data Entry { name: Str, run: Run }
+
+const blanks = ascii_set(" \t")
+
+// Parses a line that has had its ending removed. Returns none if it's one to skip.
+pub fn parse(line: [u8]) -> Entry? fails LineFault {
+  (name_field, after_name) = cut_field(line)
+  if is_skipped(name_field) { return none }
+  (start_field, after_start) = cut_field(after_name)
+  (end_field, after_end) = cut_field(after_start)
+  (value_field, after_value) = cut_field(after_end)
+  if not cut_field(after_value).0.is_empty() { fail :malformed }
+
+  // A stray CR would start a second chromosome that looks like the first.
+  if name_field.has('\r') { fail :malformed }
+  name = name_field.utf8() else fail :malformed
+  from = start_field.parse_digits(10) else fail :malformed
+  to = end_field.parse_digits(10) else fail :malformed
+  if from >= to { fail :malformed }
+  value = decimals.parse(value_field) catch error {
+    fail if error is :too_large { LineFault.value_too_large } else { LineFault.malformed }
+  }
+
+  Entry { name, run: Run { from, to, value } }
+}
+
+// Returns the first field, which is empty if there are none, and what comes after it.
+inline fn cut_field(text: [u8]) -> ([u8], [u8]) {
+  rest = text[text.skip(0, blanks)..]
+  size = rest.find_in_or_end(blanks)
+  (rest[..size], rest[size..])
+}
+
+fn is_skipped(first_field: [u8]) -> Bool {
+  first_field.is_empty()
+    or first_field[0] == '#'
+    or first_field == "track".bytes
+    or first_field == "browser".bytes
+}
