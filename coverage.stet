@@ -6,13 +6,16 @@ pub module
 must only panic explicitly
 
 import ./chromosome
+import ./lines
 import ./page
 import ./track
 
 pub type BadFile = track.BadFile
+pub type BadLine = track.BadLine
 pub type BadRange = chromosome.BadRange
 pub type Bases = page.Bases
 pub type Chromosome = chromosome.Chromosome
+pub type LineFault = lines.LineFault
 pub type Run = chromosome.Run
 pub type Runs = chromosome.Runs
 pub type Span = chromosome.Span

@@ -5,6 +5,16 @@ import ./decimals
 // Why a line was refused. One that has several faults gets the first of these.
 pub type LineFault = malformed | value_too_large | out_of_order
 
+pub LineFault is Shown {
+  fn text(self) -> Text {
+    match self {
+      :malformed => "it's malformed"
+      :value_too_large => "its value is too large for a half float"
+      :out_of_order => "it starts before the end of its chromosome's previous line"
+    }
+  }
+}
+
 // What a line says: that some bases of a chromosome have a value.
 pub data Entry { name: Str, run: Run }
 

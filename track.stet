@@ -1,11 +1,13 @@
 // A track is the coverage of a whole genome.
-part layout, plain_layout, proofs/layout, proofs/damage
+part layout, plain_layout, bedgraph, proofs/layout, proofs/damage
 
 import crc
 import half { F16 }
 import leb128
 import ./chromosome { Chromosome }
+import ./lines { Entry, LineFault }
 import ./model { repeated }
+import ./page { Bases }
 
 // The chromosomes stay in the order in which they were added. Names are compared exactly.
 pub data Track { chromosomes: Map<Text, Chromosome> = Map() }

@@ -1,0 +1,71 @@
+import half { F16 }
+import ../coverage { BadLine, Track }
+import ../samples { chromosome_of, depth, nan, other_nan, zero }
+
+const text_a = "track type=bedGraph\nchr1 2 5 10\nchr2 0 1 7\nchr1 5 6 10.0\nchr1 8 9 30"
+
+test "lines become runs, with the gap value between them" {
+  text = text_a.replace(" ", each(" ", "\t")) + each("", "\n")
+  track = Track.from_bedgraph(text.replace("\n", each("\n", "\r\n")), zero)
+  expect track.chromosomes.keys() == ["chr1", "chr2"]
+  expect track.get("chr1")
+    == chromosome_of([(zero, 2), (depth(10.0), 4), (zero, 2), (depth(30.0), 1)])
+  expect track.get("chr2") == chromosome_of([(depth(7.0), 1)])
+}
+
+test "a gap of NaN keeps its bits, and is left out of a mean" {
+  gap = each(nan, other_nan)
+  chr1 = try Track.from_bedgraph(text_a, gap).get("chr1")
+  expect chr1.mean(0, 9) == 14.0 and chr1.get(0) == gap
+}
+
+test "a refusal gives the first bad line, counting those that are skipped" {
+  expect Track.from_bedgraph("# x\n\nc 0 5 1\nc 4 6 1\nbad", zero) fails BadLine {
+    line: 4,
+    reason: :out_of_order,
+  }
+
+  expect Track.from_bedgraph("c 0 5 1\nd 0 9 1\nc 4 6 1", zero) fails BadLine {
+    line: 3,
+    reason: :out_of_order,
+  }
+
+  expect Track.from_bedgraph(each("c 0 5 65520", "c 0 5 1e999"), zero) fails BadLine {
+    line: 1,
+    reason: :value_too_large,
+  }
+
+  malformed =
+    each("c 5 5 1", "c 0 5", "c 0 5 1 x", "c -1 5 1", "c 0 5 1,5", "c 0 9223372036854775808 1")
+  expect Track.from_bedgraph(malformed, zero) fails BadLine { line: 1, reason: :malformed }
+}
+
+test "a line that has the gap value still counts for the order" {
+  expect Track.from_bedgraph("c 0 5 0\nc 4 6 1", zero) fails BadLine {
+    line: 2,
+    reason: :out_of_order,
+  }
+}
+
+test "a CR only ends a line along with an LF" {
+  expect Track.from_bedgraph(
+    each("c 0 5 1\r", "c 0 5 1\r\r\n", "c 0 5 1\rc 5 6 1\n"),
+    zero,
+  ) fails BadLine { line: 1, reason: :malformed }
+}
+
+test "a long gap or run takes no time" {
+  track = Track.from_bedgraph("track1 9000000000000 9000000000001 2", zero)
+  expect track.get("track1") == chromosome_of([(zero, 9_000_000_000_000), (depth(2.0), 1)])
+  longest = Track.from_bedgraph("c 1 9223372036854775807 2", zero)
+  expect longest.get("c") == chromosome_of([(zero, 1), (depth(2.0), Int.max_value() - 1)])
+}
+
+test "text with no runs gives no chromosomes" {
+  expect Track.from_bedgraph(each("", "\n", "\r\n", "# x\nbrowser hide all\n"), zero) == Track {}
+}
+
+test "a refusal says in words what's wrong" {
+  expect "{BadLine { line: 4, reason: :malformed }}"
+    == "line 4 of the bedGraph is refused, since it's malformed"
+}
