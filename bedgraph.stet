@@ -8,9 +8,23 @@ BadLine is Shown {
   fn text(self) -> Text { "line {@line} of the bedGraph is refused, since {@reason}" }
 }
 
-// Reads a track from whole bedGraph text. Bases that no line covers get the value `gap`.
-pub fn Track.from_bedgraph(text: [u8], gap: F16) -> Track fails BadLine {
-  var reader = TextReader { track: Track {}, gap }
+// Why sizes were refused, with the name of the first chromosome that's at fault.
+pub type BadSizes = repeated_name(Text) | negative_length(Text)
+
+BadSizes is Shown {
+  fn text(self) -> Text {
+    match self {
+      :repeated_name(name) => "the sizes have \"{name}\" twice"
+      :negative_length(name) => "the sizes give \"{name}\" a negative length"
+    }
+  }
+}
+
+// Reads a track from whole bedGraph text. Bases that no line covers get the value `gap`. If there
+// are `sizes`, each a name and a length, the track has exactly those chromosomes, in that order.
+pub fn Track.from_bedgraph(text: [u8], gap: F16, sizes: [(Text, Int)]? = none) -> Track
+    fails BadLine | BadSizes {
+  var reader = TextReader.new(gap, sizes)
   var rest = text
   while rest.find('\n') is some(end) {
     reader.add_line(without_cr(rest[..end]))
@@ -18,11 +32,32 @@ pub fn Track.from_bedgraph(text: [u8], gap: F16) -> Track fails BadLine {
   }
 
   reader.add_line(rest)
-  reader.track
+  reader.finish()
 }
 
-// The text that has been read so far. Each of the track's chromosomes ends where its last line did.
-type TextReader { track: Track, gap: F16, line_count: Int = 0 }
+// The text that has been read so far.
+type TextReader {
+  // Each chromosome ends where its last line did.
+  track: Track,
+  gap: F16,
+
+  // If there are sizes, the length that each of those chromosomes has to reach.
+  lengths: List<Bases>?,
+  line_count: Int = 0,
+}
+
+fn TextReader.new(gap: F16, sizes: [(Text, Int)]?) -> TextReader fails BadSizes {
+  given = sizes else return TextReader { track: Track {}, gap, lengths: none }
+  var track = Track {}, lengths = List<Bases>()
+  for (name, length) in given {
+    if track.chromosomes.has(name) { fail :repeated_name(name) }
+    if length < 0 { fail :negative_length(name) }
+    track.chromosomes[name] = Chromosome.new()
+    lengths.push(length)
+  }
+
+  TextReader { track, gap, lengths }
+}
 
 fn without_cr(line: [u8]) -> [u8] { line.strip_suffix("\r") else line }
 
@@ -36,10 +71,28 @@ fn TextReader.add_line(edit self, line: [u8]) fails BadLine {
 }
 
 fn TextReader.add_entry(edit self, entry: Entry) fails LineFault {
-  edit chromosome = @track.get_or_add(entry.name)
-  if entry.run.from < chromosome.length { fail :out_of_order }
-  fill_to(edit chromosome, entry.run.from, @gap)
-  fill_to(edit chromosome, entry.run.to, entry.run.value)
+  Entry { name, run } = entry
+  index = @track.chromosomes.position(name) else @add_chromosome(name)
+  edit chromosome = @track.chromosomes.value_at(index)
+  if run.from < chromosome.length { fail :out_of_order }
+  if @lengths is some(lengths) and run.to > lengths[index] { fail :past_the_end }
+  fill_to(edit chromosome, run.from, @gap)
+  fill_to(edit chromosome, run.to, run.value)
+}
+
+// Returns the new chromosome's position.
+fn TextReader.add_chromosome(edit self, name: Str) -> Int fails LineFault {
+  if @lengths is not none { fail :not_in_sizes }
+  @track.chromosomes.position_or_insert(name, Chromosome.new())
+}
+
+fn TextReader.finish(take self) -> Track {
+  var track = take @track
+  if @lengths is some(lengths) {
+    for index, length in lengths { fill_to(edit track.chromosomes.value_at(index), length, @gap) }
+  }
+
+  track
 }
 
 // Appends bases of one value, until the chromosome has `length` of them.

@@ -13,6 +13,7 @@ import ./track
 pub type BadFile = track.BadFile
 pub type BadLine = track.BadLine
 pub type BadRange = chromosome.BadRange
+pub type BadSizes = track.BadSizes
 pub type Bases = page.Bases
 pub type Chromosome = chromosome.Chromosome
 pub type LineFault = lines.LineFault

@@ -3,7 +3,7 @@ import ./chromosome { Run }
 import ./decimals
 
 // Why a line was refused. One that has several faults gets the first of these.
-pub type LineFault = malformed | value_too_large | out_of_order
+pub type LineFault = malformed | value_too_large | out_of_order | not_in_sizes | past_the_end
 
 pub LineFault is Shown {
   fn text(self) -> Text {
@@ -11,6 +11,8 @@ pub LineFault is Shown {
       :malformed => "it's malformed"
       :value_too_large => "its value is too large for a half float"
       :out_of_order => "it starts before the end of its chromosome's previous line"
+      :not_in_sizes => "its chromosome isn't in the sizes"
+      :past_the_end => "it goes past its chromosome's end"
     }
   }
 }

@@ -1,5 +1,5 @@
 import half { F16 }
-import ../coverage { BadLine, Track }
+import ../coverage { BadLine, BadSizes, Track }
 import ../samples { chromosome_of, depth, nan, other_nan, zero }
 
 const text_a = "track type=bedGraph\nchr1 2 5 10\nchr2 0 1 7\nchr1 5 6 10.0\nchr1 8 9 30"
@@ -65,7 +65,66 @@ test "text with no runs gives no chromosomes" {
   expect Track.from_bedgraph(each("", "\n", "\r\n", "# x\nbrowser hide all\n"), zero) == Track {}
 }
 
+test "sizes give the chromosomes, their order and their lengths" {
+  track = Track.from_bedgraph(text_a, zero, [("chr2", 3), ("chrM", 4), ("chr1", 10)])
+  expect track.chromosomes.keys() == ["chr2", "chrM", "chr1"]
+  expect track.get("chr2") == chromosome_of([(depth(7.0), 1), (zero, 2)])
+  expect track.get("chrM") == chromosome_of([(zero, 4)])
+  chr1 = try track.get("chr1")
+  expect chr1.length == 10 and chr1.mean(0, 10) == 7.0
+}
+
+test "sizes may have any length, and a name that no line could" {
+  track = Track.from_bedgraph("", nan, [("chr 1", 0), ("", Int.max_value())])
+  expect track.get("chr 1")?.length == 0
+  expect track.get("") == chromosome_of([(nan, Int.max_value())])
+}
+
+test "a line has to fit the sizes" {
+  expect Track.from_bedgraph(text_a, zero, [("chr1", 10)]) fails BadLine {
+    line: 3,
+    reason: :not_in_sizes,
+  }
+
+  expect Track.from_bedgraph(text_a, zero, []) fails BadLine { line: 2, reason: :not_in_sizes }
+  expect Track.from_bedgraph(text_a, zero, [("chr1", 8), ("chr2", 1)]) fails BadLine {
+    line: 5,
+    reason: :past_the_end,
+  }
+
+  expect Track.from_bedgraph(text_a, zero, [("chr1", 9), ("chr2", 1)])
+    == Track.from_bedgraph(text_a, zero)
+}
+
+test "a line that has several faults gets the first in the list" {
+  sizes: List<(Text, Int)> = [("c", 5)]
+  expect Track.from_bedgraph("c 0 5 1\nc 4 6 1e9", zero, sizes) fails BadLine {
+    line: 2,
+    reason: :value_too_large,
+  }
+
+  expect Track.from_bedgraph("d 0 5 1e9", zero, sizes) fails BadLine {
+    line: 1,
+    reason: :value_too_large,
+  }
+
+  expect Track.from_bedgraph("c 0 5 1\nc 4 6 1", zero, sizes) fails BadLine {
+    line: 2,
+    reason: :out_of_order,
+  }
+}
+
+test "sizes that repeat a name or have a negative length are refused, before any line" {
+  expect Track.from_bedgraph("bad", zero, [
+    ("a", 1),
+    ("b", 1),
+    ("a", 1),
+  ]) fails BadSizes.repeated_name("a")
+  expect Track.from_bedgraph("bad", zero, [("a", 1), ("b", -1)]) fails BadSizes.negative_length("b")
+}
+
 test "a refusal says in words what's wrong" {
   expect "{BadLine { line: 4, reason: :malformed }}"
     == "line 4 of the bedGraph is refused, since it's malformed"
+  expect "{BadSizes.repeated_name("a")}" == `the sizes have "a" twice`
 }
