@@ -20,18 +20,26 @@ BadSizes is Shown {
   }
 }
 
-// Reads a track from whole bedGraph text. Bases that no line covers get the value `gap`. If there
-// are `sizes`, each a name and a length, the track has exactly those chromosomes, in that order.
+// Reads a track from `next_piece`, which returns bedGraph text in pieces of any size, and then
+// none. An empty piece doesn't end the text.
+//
+// Bases that no line covers get the value `gap`. If there are `sizes`, each a name and a length,
+// the track has exactly those chromosomes, in that order.
+pub fn Track.load_bedgraph<E>(
+  gap: F16,
+  sizes: [(Text, Int)]? = none,
+  next_piece: fn() -> List<u8>? fails E | BadLine | BadSizes,
+) -> Track fails E | BadLine | BadSizes {
+  var reader = TextReader.new(gap, sizes)
+  while next_piece() is some(piece) { reader.add_piece(piece) }
+  reader.finish()
+}
+
+// Reads a track from whole bedGraph text, as `load_bedgraph` would.
 pub fn Track.from_bedgraph(text: [u8], gap: F16, sizes: [(Text, Int)]? = none) -> Track
     fails BadLine | BadSizes {
   var reader = TextReader.new(gap, sizes)
-  var rest = text
-  while rest.find('\n') is some(end) {
-    reader.add_line(without_cr(rest[..end]))
-    rest = rest[end + 1..]
-  }
-
-  reader.add_line(rest)
+  reader.add_piece(text)
   reader.finish()
 }
 
@@ -44,6 +52,9 @@ type TextReader {
   // If there are sizes, the length that each of those chromosomes has to reach.
   lengths: List<Bases>?,
   line_count: Int = 0,
+
+  // The text since the last LF.
+  unfinished: List<u8> = [],
 }
 
 fn TextReader.new(gap: F16, sizes: [(Text, Int)]?) -> TextReader fails BadSizes {
@@ -57,6 +68,24 @@ fn TextReader.new(gap: F16, sizes: [(Text, Int)]?) -> TextReader fails BadSizes 
   }
 
   TextReader { track, gap, lengths }
+}
+
+fn TextReader.add_piece(edit self, piece: [u8]) fails BadLine {
+  var at = 0
+  while piece[at..].find('\n') is some(size) {
+    // Only a line that began in an earlier piece is copied.
+    if @unfinished.is_empty() {
+      @add_line(without_cr(piece[at..at + size]))
+    } else {
+      @unfinished.extend(piece[at..at + size])
+      line = @unfinished.take()
+      @add_line(without_cr(line))
+    }
+
+    at += size + 1
+  }
+
+  @unfinished.extend(piece[at..])
 }
 
 fn without_cr(line: [u8]) -> [u8] { line.strip_suffix("\r") else line }
@@ -86,10 +115,14 @@ fn TextReader.add_chromosome(edit self, name: Str) -> Int fails LineFault {
   @track.chromosomes.position_or_insert(name, Chromosome.new())
 }
 
-fn TextReader.finish(take self) -> Track {
+fn TextReader.finish(take self) -> Track fails BadLine {
+  last_line = @unfinished.take()
+  @add_line(last_line)
   var track = take @track
   if @lengths is some(lengths) {
-    for index, length in lengths { fill_to(edit track.chromosomes.value_at(index), length, @gap) }
+    for index, length in lengths {
+      fill_to(edit track.chromosomes.value_at(index), length, @gap)
+    }
   }
 
   track

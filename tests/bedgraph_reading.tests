@@ -128,3 +128,60 @@ test "a refusal says in words what's wrong" {
     == "line 4 of the bedGraph is refused, since it's malformed"
   expect "{BadSizes.repeated_name("a")}" == `the sizes have "a" twice`
 }
+
+fn in_pieces(text: [u8], size: Int, gap: F16) -> Track {
+  var pieces = Deque<List<u8>>()
+  for piece in text.chunks(size) {
+    pieces.push_back(copy piece)
+    pieces.push_back([])
+  }
+
+  Track.load_bedgraph(gap, () => pieces.pop_front())
+}
+
+test "a piece may end anywhere, even inside a character or a CRLF" {
+  text = (text_a + "\n\u{e9} 0 1 1").replace(" ", each(" ", "\t")).replace("\n", each("\n", "\r\n"))
+  gap = each(zero, nan)
+  for size in 1..=text.size {
+    track = in_pieces(text, size, gap)
+    expect track == Track.from_bedgraph(text, gap)
+    expect track.chromosomes.keys() == ["chr1", "chr2", "\u{e9}"]
+    expect in_pieces(text + "\n\nchr2 0 1 7", size, gap) fails BadLine {
+      line: 8,
+      reason: :out_of_order,
+    }
+  }
+}
+
+test "a line may be far longer than a piece" {
+  name = "c".repeat(200_000)
+  track = in_pieces("{name}{" ".repeat(200_000)}0 5 1.{"0".repeat(200_000)}\n", 3, zero)
+  expect track.get(name) == chromosome_of([(depth(1.0), 5)])
+}
+
+type Unplugged {}
+
+test "a failed read is passed on, even after the last byte" {
+  failing = each(0..=text_a.size)
+  var reads = 0
+  expect Track.load_bedgraph(zero, () => {
+    if reads == failing { fail Unplugged {} }
+    reads += 1
+    copy text_a.bytes[reads - 1..reads]
+  }) fails Unplugged {}
+}
+
+test "nothing more is read after a refusal" {
+  var reads = 0
+  expect Track.load_bedgraph(zero, [("c", 9)], () => {
+    reads += 1
+    copy "c 0 5 1\n".bytes
+  }) fails BadLine { line: 2, reason: :out_of_order }
+
+  expect Track.load_bedgraph(zero, [("c", -1)], () => {
+    reads += 1
+    none
+  }) fails BadSizes.negative_length("c")
+
+  expect reads == 2
+}
