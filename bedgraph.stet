@@ -1,4 +1,4 @@
-// Reads a track as bedGraph text. lines.stet has the form of each line.
+// Reads and writes a track as bedGraph text. lines.stet has the form of each line.
 part of track
 
 // The first line of bedGraph text that was refused. Every line is counted, from 1.
@@ -133,4 +133,53 @@ inline fn fill_to(edit chromosome: Chromosome, length: Bases, value: F16) {
   proved require chromosome.length <= length
 
   chromosome.append_run(value, length - chromosome.length) catch _ { never }
+}
+
+// A track has a chromosome whose name couldn't be read back from bedGraph.
+pub data BadName { name: Text }
+
+BadName is Shown {
+  fn text(self) -> Text { "bedGraph can't hold a chromosome named \"{@name}\"" }
+}
+
+// Text is passed on in pieces of about this size.
+const text_piece_size = 1 << 16
+
+// Passes the track's bedGraph text to `write`, a piece at a time. Runs that have the bits of `gap`
+// are left out, and if that's a NaN, so is every NaN. A refused track has nothing written.
+pub fn Track.save_bedgraph<E>(self, gap: F16? = none, write: fn([u8]) fails E | BadName)
+    fails E | BadName {
+  write_text(self, gap, piece => write(piece))
+}
+
+// Returns all that `save_bedgraph` would write.
+pub fn Track.to_bedgraph(self, gap: F16? = none) -> Text fails BadName {
+  var text = ""
+  write_text(self, gap, piece => text.add(piece))
+  text
+}
+
+fn write_text<E>(track: Track, gap: F16?, write: fn(Str) fails E | BadName) fails E | BadName {
+  for name, _ in track.chromosomes {
+    if not lines.is_readable(name) { fail BadName { name } }
+  }
+
+  var piece = ""
+  for name, chromosome in track.chromosomes {
+    for run in chromosome.all_runs() {
+      if is_left_out(run.value, gap) { continue }
+      lines.put(edit piece, name, run)
+      if piece.size >= text_piece_size {
+        write(piece)
+        piece.clear()
+      }
+    }
+  }
+
+  if not piece.is_empty() { write(piece) }
+}
+
+inline fn is_left_out(value: F16, gap: F16?) -> Bool {
+  given = gap else return false
+  if is_number(given) { value == given } else { not is_number(value) }
 }

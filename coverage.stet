@@ -12,6 +12,7 @@ import ./track
 
 pub type BadFile = track.BadFile
 pub type BadLine = track.BadLine
+pub type BadName = track.BadName
 pub type BadRange = chromosome.BadRange
 pub type BadSizes = track.BadSizes
 pub type Bases = page.Bases

@@ -57,3 +57,20 @@ fn is_skipped(first_field: [u8]) -> Bool {
     or first_field == "track".bytes
     or first_field == "browser".bytes
 }
+
+// Whether `parse` would give this name back from a line that began with it.
+pub fn is_readable(name: Str) -> Bool {
+  not is_skipped(name) and name.bytes.all(byte => byte is not ' ' | '\t' | '\r' | '\n')
+}
+
+// Appends a run's line, with its ending.
+pub fn put(edit text: Text, name: Str, run: Run) {
+  text.add(name)
+  text.push('\t')
+  text.add_int(run.from)
+  text.push('\t')
+  text.add_int(run.to)
+  text.push('\t')
+  decimals.put(edit text, run.value)
+  text.push('\n')
+}

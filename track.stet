@@ -8,6 +8,7 @@ import ./chromosome { Chromosome }
 import ./lines { Entry, LineFault }
 import ./model { repeated }
 import ./page { Bases }
+import ./totals { is_number }
 
 // The chromosomes stay in the order in which they were added. Names are compared exactly.
 pub data Track { chromosomes: Map<Text, Chromosome> = Map() }
