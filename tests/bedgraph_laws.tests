@@ -1,0 +1,147 @@
+// Tries the rules that must always hold of bedGraph, on generated tracks and text.
+import half { F16 }
+import random
+import ../coverage { BadLine, LineFault, Track }
+import ../samples { Values, any_value, depth, sample }
+
+type Name = a | b | c
+type Chromosomes = List<(Name, Int, Values)> where it.size <= 3
+
+fn bases_of(track: Track) -> List<(Text, List<F16>)> {
+  track.chromosomes.map((name, chromosome) => {
+    (
+      name,
+      List.filled_by(chromosome.length, base => chromosome.get(base) else panic("it's inside")),
+    )
+  })
+}
+
+// Returns the names and bases, with none for any NaN.
+fn numbers_of(track: Track) -> List<(Text, List<F16?>)> {
+  bases_of(track).map(((name, bases)) => {
+    (name, bases.map(value => if value.to_f32().is_nan() { none } else { some(value) }))
+  })
+}
+
+test "a written track reads back with its sizes and its gap value" (
+  chromosomes: Chromosomes,
+  gap_seed: Int,
+  gap_values: Values,
+) {
+  var track = Track {}, rng = random.new(gap_seed)
+  for (name, seed, values) in chromosomes {
+    track.chromosomes[name.name] = sample(seed, values).chromosome
+  }
+
+  gap = any_value(edit rng, gap_values, 0)
+  sizes: List<(Text, Int)> = track.chromosomes.map((name, chromosome) => (name, chromosome.length))
+  for text in [track.to_bedgraph(), track.to_bedgraph(gap)] {
+    expect numbers_of(Track.from_bedgraph(text, gap, sizes)) == numbers_of(track)
+  }
+}
+
+type Outcome = chromosomes(List<(Text, List<F16>)>) | refused(BadLine)
+
+// Reads text from pieces of random sizes, some of them empty.
+fn outcome_in_pieces(text: [u8], sizes: [(Text, Int)]?, edit rng: random.Rng) -> Outcome {
+  var given = 0
+  longest = 1 + rng.below(30)
+  track = Track.load_bedgraph(depth(9.0), sizes, () => {
+    if given == text.size { return none }
+    piece = text[given..].first_items(rng.below(longest + 1))
+    given += piece.size
+    copy piece
+  }) catch BadLine(refusal) {
+    return :refused(refusal)
+  }
+
+  :chromosomes(bases_of(track))
+}
+
+// A line that is well formed.
+data Row { name: Text, from: Int, to: Int, value: F16 }
+
+// Follows the rules base by base, on rows that need no parsing.
+fn plain_outcome(rows: [Row], sizes: [(Text, Int)]?) -> Outcome {
+  var read = Map<Text, List<F16>>()
+  for (name, _) in sizes else [] { read[name] = [] }
+  for index, row in rows {
+    size = (sizes else []).first_where(((name, _)) => name == row.name)
+    edit bases = read.get_or_insert(row.name, [])
+    fault: LineFault? = if row.from < bases.size {
+      :out_of_order
+    } else if sizes is not none and size is none {
+      :not_in_sizes
+    } else if size is some((_, length)) and row.to > length {
+      :past_the_end
+    } else {
+      none
+    }
+
+    if fault is some(reason) { return :refused(BadLine { line: index + 1, reason }) }
+    bases.grow_to(row.from, depth(9.0))
+    bases.grow_to(row.to, row.value)
+  }
+
+  for (name, length) in sizes else [] { read[name].grow_to(length, depth(9.0)) }
+  :chromosomes(read.into_list())
+}
+
+// Returns rows that are nearly always in order.
+fn some_rows(edit rng: random.Rng) -> List<Row> {
+  var ends = [0; 3]
+  List.filled_by(rng.below(12), _ => {
+    index = rng.below(3)
+    from = max(ends[index] + if rng.chance(0.03) { -1 } else { rng.below(3) }, 0)
+    ends[index] = from + 1 + rng.below(3)
+    Row { name: Name.all[index].name, from, to: ends[index], value: depth(F32(7 + rng.below(3))) }
+  })
+}
+
+fn some_sizes(edit rng: random.Rng) -> List<(Text, Int)>? {
+  if rng.chance(0.5) { return none }
+  var sizes: List<(Text, Int)> = Name.all.map(name => (name.name, 5 + rng.below(15)))
+  rng.shuffle(edit sizes)
+  if rng.chance(0.2) { sizes.pop() }
+  sizes
+}
+
+fn text_of(rows: [Row], edit rng: random.Rng) -> List<u8> {
+  var text = ""
+  for row in rows {
+    blank = ["\t", " ", " \t"][rng.below(3)]
+    text.add("{row.name}{blank}{row.from}{blank}{row.to}{blank}{row.value}")
+    text.add(["\n", "\r\n"][rng.below(2)])
+  }
+
+  copy (if rng.chance(0.5) { text.trim_end() } else { text[..] }).bytes
+}
+
+test "reading in any pieces agrees with a plain list of bases" (seed: Int) {
+  var rng = random.new(seed)
+  for _ in 0..20 {
+    (rows, sizes) = (some_rows(edit rng), some_sizes(edit rng))
+    text = text_of(rows, edit rng)
+    expect outcome_in_pieces(text, sizes, edit rng) == plain_outcome(rows, sizes)
+  }
+}
+
+test "damaged text gives the same track or refusal, however it's split" (seed: Int) {
+  var rng = random.new(seed)
+  for _ in 0..20 {
+    var text = text_of(some_rows(edit rng), edit rng)
+    for _ in 0..1 + rng.below(2) {
+      strays = concat(["\r\n\t #-.e09", [0, 0xc3, 0xff]])
+      text.insert(rng.below(text.size + 1), strays[rng.below(strays.size)])
+    }
+
+    sizes = some_sizes(edit rng)
+    whole: Outcome = :chromosomes(
+      bases_of(Track.from_bedgraph(text, depth(9.0), sizes))
+    ) catch BadLine(refusal) {
+      :refused(refusal)
+    }
+
+    expect outcome_in_pieces(text, sizes, edit rng) == whole
+  }
+}
