@@ -8,23 +8,9 @@ import coverage { Chromosome, Track }
 import half { F16 }
 import io
 import random
-
-const megabase = 1_000_000
-const read_length = 150
-const mean_depth = 30
+import ./genome { build, megabase, simulated_megabase }
 
 data WrongAnswer { what: Text }
-
-// Returns the depths that reads at random places give. Their runs average about three bases.
-fn simulated_megabase(edit rng: random.Rng) -> List<F16> {
-  var depths = List.filled(megabase, 0)
-  for _ in 0..megabase * mean_depth / read_length {
-    start = rng.below(megabase)
-    for base in start..start + read_length { depths[base % megabase] += 1 }
-  }
-
-  depths.map(depth => F16.from_f32(F32(depth)))
-}
 
 fn timed<T: Owned, E>(what: Str, count: Int, unit: Str, work: fn() -> T fails E) -> T fails E {
   start = Clock.monotonic()
@@ -35,17 +21,6 @@ fn timed<T: Owned, E>(what: Str, count: Int, unit: Str, work: fn() -> T fails E)
     "{what.pad_end(36)} {seconds.to_fixed(3).pad_start(7)} s {each_ns.pad_start(11)} ns a {unit}"
   )
   answer
-}
-
-// Every megabase of each chromosome is a copy of `pattern`.
-fn build(count: Int, megabases: Int, pattern: [F16]) -> Track {
-  var track = Track {}
-  for number in 1..=count {
-    edit chromosome = track.get_or_add("chr{number}")
-    for _ in 0..megabases { chromosome.append_bases(pattern) }
-  }
-
-  track
 }
 
 fn check_answers(chromosome: Chromosome, pattern: [F16], edit rng: random.Rng) {
