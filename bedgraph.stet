@@ -38,6 +38,11 @@ pub fn Track.load_bedgraph<E>(
 // Reads a track from whole bedGraph text, as `load_bedgraph` would.
 pub fn Track.from_bedgraph(text: [u8], gap: F16, sizes: [(Text, Int)]? = none) -> Track
     fails BadLine | BadSizes {
+  // The only recursion is in `Peaks.push`, which goes a level deeper for each 32 times as many
+  // pages.
+  claim never panics except ["deep recursion"]
+  claim terminates
+
   var reader = TextReader.new(gap, sizes)
   reader.add_piece(text)
   reader.finish()
@@ -56,6 +61,12 @@ type TextReader {
   // The text since the last LF.
   unfinished: List<u8> = [],
 }
+  // No chromosome has outgrown its size.
+  claim if @lengths is some(lengths) {
+    lengths.size == @track.chromosomes.size and every index in 0..lengths.size {
+      @track.chromosomes.value_at(index).length <= lengths[index]
+    }
+  }
 
 fn TextReader.new(gap: F16, sizes: [(Text, Int)]?) -> TextReader fails BadSizes {
   given = sizes else return TextReader { track: Track {}, gap, lengths: none }
@@ -154,6 +165,8 @@ pub fn Track.save_bedgraph<E>(self, gap: F16? = none, write: fn([u8]) fails E | 
 
 // Returns all that `save_bedgraph` would write.
 pub fn Track.to_bedgraph(self, gap: F16? = none) -> Text fails BadName {
+  claim terminates
+
   var text = ""
   write_text(self, gap, piece => text.add(piece))
   text
