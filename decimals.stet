@@ -5,6 +5,9 @@ import ./totals
 // Returns the half float that a decimal number rounds to, by way of the nearest F64. A number that
 // would become infinite is too large, so an infinity has to be spelled out.
 pub fn parse(field: [u8]) -> F16 fails ParseError {
+  claim never panics
+  claim terminates
+
   text = field.utf8() else fail :malformed
   number = text.parse_float() catch :malformed { return parse_word(field) }
   value = F16.from_f64(number)

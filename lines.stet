@@ -1,4 +1,7 @@
 // Single lines of bedGraph text.
+part plain_lines
+
+import half { F16 }
 import ./chromosome { Run }
 import ./decimals
 
@@ -24,6 +27,17 @@ const blanks = ascii_set(" \t")
 
 // Parses a line that has had its ending removed. Returns none if it's one to skip.
 pub fn parse(line: [u8]) -> Entry? fails LineFault {
+  claim match meaning_of(line) {
+    :skipped => succeeds and result is none
+    :refused(reason) => fails reason
+    :interval(it) => succeeds
+      and result is some(entry)
+      and entry.name.bytes == it.name
+      and entry.run.from == it.from
+      and entry.run.to == it.to
+      and entry.run.value == it.value
+  }
+
   (name_field, after_name) = cut_field(line)
   if is_skipped(name_field) { return none }
   (start_field, after_start) = cut_field(after_name)
@@ -46,6 +60,10 @@ pub fn parse(line: [u8]) -> Entry? fails LineFault {
 
 // Returns the first field, which is empty if there are none, and what comes after it.
 inline fn cut_field(text: [u8]) -> ([u8], [u8]) {
+  claim fields_of(text) == if result.0.size == 0 { [] } else { [result.0] + fields_of(result.1) }
+  claim result.0.size > 0 or result.1.size == 0
+
+  prove every at in 0..text.skip(0, blanks) + 1 { fields_of(text[at..]) == fields_of(text) }
   rest = text[text.skip(0, blanks)..]
   size = rest.find_in_or_end(blanks)
   (rest[..size], rest[size..])

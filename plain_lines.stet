@@ -1,0 +1,45 @@
+// What a line of bedGraph means, written plainly from the rules in NOTES.md. None of this runs.
+// Values are left to decimals.stet, which is tested on every half float.
+part of lines
+
+pub spec data Interval { name: List<u8>, from: Int, to: Int, value: F16 }
+pub spec type Meaning = skipped | refused(LineFault) | interval(Interval)
+
+// The meaning of a line that has had its ending removed.
+pub spec fn meaning_of(line: [u8]) -> Meaning {
+  opaque
+
+  claim if result is :interval(it) { 0 <= it.from < it.to <= Int.max_value() }
+
+  fields = fields_of(line)
+  if fields.size == 0 or starts_no_data(fields[0]) { return :skipped }
+  if fields.size != 4 or not is_utf8(fields[0]) or fields[0].has('\r') {
+    return :refused(:malformed)
+  }
+
+  from = fields[1].parse_digits(10) else return :refused(:malformed)
+  to = fields[2].parse_digits(10) else return :refused(:malformed)
+
+  // No field in memory is longer than this, but a proof's may be.
+  if from >= to or fields[3].size > 1 << 48 { return :refused(:malformed) }
+  value = decimals.parse(fields[3]) catch error {
+    return :refused(if error is :too_large { :value_too_large } else { :malformed })
+  }
+
+  :interval(Interval { name: fields[0], from, to, value })
+}
+
+spec fn fields_of(line: [u8]) -> List<List<u8>> {
+  decreases line.size
+
+  if line.size == 0 { return [] }
+  if is_blank(line[0]) { return fields_of(line[1..]) }
+  size = line.find_where(byte => is_blank(byte)) else line.size
+  [line[..size]] + fields_of(line[size..])
+}
+
+spec fn is_blank(byte: u8) -> Bool { byte == ' ' or byte == '\t' }
+
+spec fn starts_no_data(field: [u8]) -> Bool {
+  field.first() == '#' or field == "track".bytes or field == "browser".bytes
+}
