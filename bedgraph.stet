@@ -38,6 +38,14 @@ pub fn Track.load_bedgraph<E>(
 // Reads a track from whole bedGraph text, as `load_bedgraph` would.
 pub fn Track.from_bedgraph(text: [u8], gap: F16, sizes: [(Text, Int)]? = none) -> Track
     fails BadLine | BadSizes {
+  spec plain = reading_of(text, gap, sizes)
+
+  claim (fails BadSizes(_)) == not are_good_sizes(sizes)
+  claim if succeeds { plain.refusal is none and plain.stored == result.contents() }
+  claim if fails BadLine(bad) {
+    plain.refusal == Refusal { line: bad.line, reason: bad.reason }
+  }
+
   // The only recursion is in `Peaks.push`, which goes a level deeper for each 32 times as many
   // pages.
   claim never panics except ["deep recursion"]
@@ -69,6 +77,9 @@ type TextReader {
   }
 
 fn TextReader.new(gap: F16, sizes: [(Text, Int)]?) -> TextReader fails BadSizes {
+  claim succeeds == are_good_sizes(sizes)
+  claim if succeeds { result.reading() == first_reading(gap, sizes) }
+
   given = sizes else return TextReader { track: Track {}, gap, lengths: none }
   var track = Track {}, lengths = List<Bases>()
   for (name, length) in given {
@@ -82,8 +93,22 @@ fn TextReader.new(gap: F16, sizes: [(Text, Int)]?) -> TextReader fails BadSizes 
 }
 
 fn TextReader.add_piece(edit self, piece: [u8]) fails BadLine {
+  spec start = (old self).reading()
+  spec next = with_text(start, piece)
+
+  claim @line_count <= old @line_count + piece.size
+  claim if succeeds { next == @reading() }
+  claim if fails BadLine(bad) {
+    next.refusal == Refusal { line: bad.line, reason: bad.reason }
+  }
+
   var at = 0
   while piece[at..].find('\n') is some(size) {
+    invariant at <= piece.size and @reading() == with_text(start, piece[..at])
+    invariant @line_count <= old @line_count + at
+
+    proof reads_to_a_line_end(start, piece, at, at + size)
+
     // Only a line that began in an earlier piece is copied.
     if @unfinished.is_empty() {
       @add_line(without_cr(piece[at..at + size]))
@@ -96,12 +121,22 @@ fn TextReader.add_piece(edit self, piece: [u8]) fails BadLine {
     at += size + 1
   }
 
+  proof reads_part_of_a_line(@reading(), piece[at..])
+  proof texts_join(start, piece[..at], piece[at..])
   @unfinished.extend(piece[at..])
 }
 
 fn without_cr(line: [u8]) -> [u8] { line.strip_suffix("\r") else line }
 
 fn TextReader.add_line(edit self, line: [u8]) fails BadLine {
+  spec next = with_line((old self).reading(), line)
+
+  claim @line_count == old @line_count + 1
+  claim if succeeds { next == @reading() }
+  claim if fails BadLine(bad) {
+    next.refusal == Refusal { line: bad.line, reason: bad.reason }
+  }
+
   @line_count = @line_count.checked_add(1) else panic("no text has 2^63 lines")
   {
     if lines.parse(line) is some(entry) { @add_entry(entry) }
@@ -111,6 +146,11 @@ fn TextReader.add_line(edit self, line: [u8]) fails BadLine {
 }
 
 fn TextReader.add_entry(edit self, entry: Entry) fails LineFault {
+  spec next = with_interval((old self).reading(), entry.interval())
+
+  claim if succeeds { next == @reading() }
+  claim if fails reason { next.refusal == Refusal { line: @line_count, reason } }
+
   Entry { name, run } = entry
   index = @track.chromosomes.position(name) else @add_chromosome(name)
   edit chromosome = @track.chromosomes.value_at(index)
@@ -127,11 +167,21 @@ fn TextReader.add_chromosome(edit self, name: Str) -> Int fails LineFault {
 }
 
 fn TextReader.finish(take self) -> Track fails BadLine {
+  spec last = finished((old self).reading())
+
+  claim if succeeds { last.refusal is none and last.stored == result.contents() }
+  claim if fails BadLine(bad) {
+    last.refusal == Refusal { line: bad.line, reason: bad.reason }
+  }
+
   last_line = @unfinished.take()
   @add_line(last_line)
+  spec stored = @track.contents()
   var track = take @track
   if @lengths is some(lengths) {
     for index, length in lengths {
+      invariant track.contents() == last.stored[..index] + stored[index..]
+
       fill_to(edit track.chromosomes.value_at(index), length, @gap)
     }
   }
@@ -142,6 +192,7 @@ fn TextReader.finish(take self) -> Track fails BadLine {
 // Appends bases of one value, until the chromosome has `length` of them.
 inline fn fill_to(edit chromosome: Chromosome, length: Bases, value: F16) {
   proved require chromosome.length <= length
+  claim chromosome.bases == filled_to(old chromosome.bases, length, value)
 
   chromosome.append_run(value, length - chromosome.length) catch _ { never }
 }

@@ -30,12 +30,7 @@ pub fn parse(line: [u8]) -> Entry? fails LineFault {
   claim match meaning_of(line) {
     :skipped => succeeds and result is none
     :refused(reason) => fails reason
-    :interval(it) => succeeds
-      and result is some(entry)
-      and entry.name.bytes == it.name
-      and entry.run.from == it.from
-      and entry.run.to == it.to
-      and entry.run.value == it.value
+    :interval(interval) => succeeds and result is some(entry) and entry.interval() == interval
   }
 
   (name_field, after_name) = cut_field(line)

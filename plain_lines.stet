@@ -5,6 +5,10 @@ part of lines
 pub spec data Interval { name: List<u8>, from: Int, to: Int, value: F16 }
 pub spec type Meaning = skipped | refused(LineFault) | interval(Interval)
 
+pub spec fn Entry.interval(self) -> Interval {
+  Interval { name: @name.bytes, from: @run.from, to: @run.to, value: @run.value }
+}
+
 // The meaning of a line that has had its ending removed.
 pub spec fn meaning_of(line: [u8]) -> Meaning {
   opaque

@@ -1,5 +1,5 @@
 // A track is the coverage of a whole genome.
-part layout, plain_layout, bedgraph, proofs/layout, proofs/damage
+part layout, plain_layout, bedgraph, plain_bedgraph, proofs/layout, proofs/damage, proofs/bedgraph
 
 import crc
 import half { F16 }

@@ -1,0 +1,108 @@
+// What bedGraph text means, written as a plain reader that takes one byte at a time and keeps a
+// value for each base. It shares no code with bedgraph.stet, which is proved against it. None of
+// this runs.
+part of track
+
+internal spec data Refusal { line: Int, reason: LineFault }
+
+// How far the plain reader has come. Nothing changes once there's a refusal.
+internal spec data Reading {
+  gap: F16,
+  stored: List<Stored>,
+  lengths: List<Int>?,
+  line_count: Int = 0,
+  unfinished: List<u8> = [],
+  refusal: Refusal? = none,
+}
+
+internal spec fn are_good_sizes(sizes: [(Text, Int)]?) -> Bool {
+  given = sizes else return true
+  every index in 0..given.size {
+    given[index].1 >= 0 and every earlier in 0..index { given[earlier].0 != given[index].0 }
+  }
+}
+
+// Reads a whole text. The result has a refusal, or else the track's names and bases.
+internal spec fn reading_of(text: [u8], gap: F16, sizes: [(Text, Int)]?) -> Reading {
+  finished(with_text(first_reading(gap, sizes), text))
+}
+
+spec fn first_reading(gap: F16, sizes: [(Text, Int)]?) -> Reading {
+  given = sizes else return Reading { gap, stored: [], lengths: none }
+  Reading {
+    gap,
+    stored: given.map(size => Stored { name: size.0.bytes, bases: [] }),
+    lengths: given.map(size => size.1),
+  }
+}
+
+spec fn with_text(reading: Reading, text: [u8]) -> Reading {
+  decreases text.size
+
+  byte = text.last() else return reading
+  before = with_text(reading, text[..text.size - 1])
+  if before.refusal is not none { return before }
+  line = before.unfinished
+  if byte != '\n' { return Reading { ..before, unfinished: line + [byte] } }
+  with_line(
+    Reading { ..before, unfinished: [] },
+    if line.last() == '\r' { line[..line.size - 1] } else { line },
+  )
+}
+
+spec fn finished(reading: Reading) -> Reading {
+  if reading.refusal is not none { return reading }
+  last = with_line(Reading { ..reading, unfinished: [] }, reading.unfinished)
+  lengths = last.lengths else return last
+  Reading {
+    ..last,
+    stored: range_list(0, last.stored.size).map(index => Stored {
+      name: last.stored[index].name,
+      bases: filled_to(last.stored[index].bases, lengths.get(index) else 0, last.gap),
+    }),
+  }
+}
+
+spec fn with_line(reading: Reading, line: [u8]) -> Reading {
+  opaque
+
+  counted = Reading { ..reading, line_count: reading.line_count + 1 }
+  match lines.meaning_of(line) {
+    :skipped => counted
+    :refused(reason) => refused(counted, reason)
+    :interval(interval) => with_interval(counted, interval)
+  }
+}
+
+spec fn with_interval(reading: Reading, interval: lines.Interval) -> Reading {
+  index = reading.stored.find_where(stored => stored.name == interval.name) else {
+    if reading.lengths is not none { return refused(reading, :not_in_sizes) }
+    return Reading { ..reading, stored: reading.stored + [covered([], interval, reading.gap)] }
+  }
+
+  bases = reading.stored[index].bases
+  if interval.from < bases.size { return refused(reading, :out_of_order) }
+  if reading.lengths is some(lengths) and interval.to > (lengths.get(index) else 0) {
+    return refused(reading, :past_the_end)
+  }
+
+  Reading {
+    ..reading,
+    stored: reading.stored.with_item_at(index, covered(bases, interval, reading.gap)),
+  }
+}
+
+spec fn refused(reading: Reading, reason: LineFault) -> Reading {
+  Reading { ..reading, refusal: Refusal { line: reading.line_count, reason } }
+}
+
+spec fn covered(bases: [F16], interval: lines.Interval, gap: F16) -> Stored {
+  Stored {
+    name: interval.name,
+    bases: filled_to(filled_to(bases, interval.from, gap), interval.to, interval.value),
+  }
+}
+
+spec fn filled_to(bases: [F16], length: Int, value: F16) -> [F16] {
+  bases + repeated(value, max(length - bases.size, 0))
+}
