@@ -31,7 +31,7 @@ pub fn Track.load_bedgraph<E>(
   next_piece: fn() -> List<u8>? fails E | BadLine | BadSizes,
 ) -> Track fails E | BadLine | BadSizes {
   var reader = TextReader.new(gap, sizes)
-  while next_piece() is some(piece) { reader.add_piece(piece) }
+  reader.add_pieces(next_piece)
   reader.finish()
 }
 
@@ -90,6 +90,11 @@ fn TextReader.new(gap: F16, sizes: [(Text, Int)]?) -> TextReader fails BadSizes 
   }
 
   TextReader { track, gap, lengths }
+}
+
+fn TextReader.add_pieces<E>(edit self, next_piece: fn() -> List<u8>? fails E | BadLine)
+    fails E | BadLine {
+  while next_piece() is some(piece) { @add_piece(piece) }
 }
 
 fn TextReader.add_piece(edit self, piece: [u8]) fails BadLine {
