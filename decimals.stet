@@ -27,6 +27,8 @@ fn is_infinite(value: F16) -> Bool { totals.is_infinity(value) or totals.is_minu
 
 // Appends the shortest text that `parse` reads as the same bits, or "nan" for any NaN.
 pub fn put(edit text: Text, value: F16) {
+  claim text.bytes == old text.bytes + spelling_of(value)
+
   if not totals.is_number(value) { return text.add("nan") }
   if value.bits() >= 0x8000 { text.push('-') }
   if is_infinite(value) { return text.add("inf") }
@@ -36,6 +38,22 @@ pub fn put(edit text: Text, value: F16) {
   if places > 0 {
     text.push('.')
     text.add_padded(number % powers_of_ten[places], places)
+  }
+}
+
+// What `put` appends, for claims to name. The tests say that these are the right digits.
+pub spec fn spelling_of(value: F16) -> [u8] {
+  opaque
+
+  if not totals.is_number(value) { return "nan".bytes }
+  sign: [u8] = if value.bits() >= 0x8000 { ['-'] } else { [] }
+  if is_infinite(value) { return sign + "inf".bytes }
+  Digits { number, places } = shortest(F16.from_bits(value.bits() & 0x7fff))
+  whole = sign + signed_decimal(number / powers_of_ten[places])
+  if places == 0 {
+    whole
+  } else {
+    whole + ['.'] + zero_padded(number % powers_of_ten[places], places)
   }
 }
 

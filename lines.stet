@@ -73,11 +73,18 @@ fn is_skipped(first_field: [u8]) -> Bool {
 
 // Whether `parse` would give this name back from a line that began with it.
 pub fn is_readable(name: Str) -> Bool {
+  claim result == is_good_name(name.bytes)
+
   not is_skipped(name) and name.bytes.all(byte => byte is not ' ' | '\t' | '\r' | '\n')
 }
 
 // Appends a run's line, with its ending.
 pub fn put(edit text: Text, name: Str, run: Run) {
+  claim text.bytes
+    == old text.bytes
+      + line_of(Interval { name: name.bytes, from: run.from, to: run.to, value: run.value })
+      + ['\n']
+
   text.add(name)
   text.push('\t')
   text.add_int(run.from)

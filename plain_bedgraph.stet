@@ -106,3 +106,29 @@ spec fn covered(bases: [F16], interval: lines.Interval, gap: F16) -> Stored {
 spec fn filled_to(bases: [F16], length: Int, value: F16) -> [F16] {
   bases + repeated(value, max(length - bases.size, 0))
 }
+
+// The text that's written for some chromosomes.
+internal spec fn text_of(stored: [Stored], gap: F16?) -> [u8] {
+  last = stored.last() else return []
+  text_of(stored[..stored.size - 1], gap) + lines_of(last.name, last.bases, gap)
+}
+
+spec fn lines_of(name: [u8], bases: [F16], gap: F16?) -> [u8] {
+  decreases bases.size
+
+  value = bases.last() else return []
+  from = last_run_start(bases)
+  earlier = lines_of(name, bases[..from], gap)
+  if gap is some(given) and lines.are_alike(value, given) { return earlier }
+  earlier + lines.line_of(lines.Interval { name, from, to: bases.size, value }) + ['\n']
+}
+
+spec fn last_run_start(bases: [F16]) -> Int {
+  require bases.size > 0
+  claim 0 <= result < bases.size
+  claim every base in result..bases.size { bases[base] == bases[bases.size - 1] }
+  claim result == 0 or bases[result - 1] != bases[bases.size - 1]
+
+  if bases.size == 1 or bases[bases.size - 2] != bases[bases.size - 1] { return bases.size - 1 }
+  last_run_start(bases[..bases.size - 1])
+}

@@ -47,3 +47,29 @@ spec fn is_blank(byte: u8) -> Bool { byte == ' ' or byte == '\t' }
 spec fn starts_no_data(field: [u8]) -> Bool {
   field.first() == '#' or field == "track".bytes or field == "browser".bytes
 }
+
+// The line that's written for an interval, without its ending.
+pub spec fn line_of(interval: Interval) -> [u8] {
+  opaque
+
+  interval.name
+    + ['\t']
+    + signed_decimal(interval.from)
+    + ['\t']
+    + signed_decimal(interval.to)
+    + ['\t']
+    + decimals.spelling_of(interval.value)
+}
+
+pub spec fn is_good_name(name: [u8]) -> Bool { is_word(name) and not starts_no_data(name) }
+
+pub spec fn is_word(bytes: [u8]) -> Bool {
+  bytes.size > 0 and every byte in bytes { not is_blank(byte) and byte != '\r' and byte != '\n' }
+}
+
+// Whether two values have the same bits, or are both NaNs.
+pub spec fn are_alike(a: F16, b: F16) -> Bool { a == b or (is_nan(a) and is_nan(b)) }
+
+spec fn is_nan(value: F16) -> Bool {
+  value.bits() & 0x7c00 == 0x7c00 and value.bits() & 0x3ff != 0
+}
