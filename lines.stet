@@ -1,5 +1,5 @@
 // Single lines of bedGraph text.
-part plain_lines
+part plain_lines, proofs/lines
 
 import half { F16 }
 import ./chromosome { Run }

@@ -1,6 +1,8 @@
 // Laws about several calls. This file is only here for its proofs, and users can't import it.
 import half { F16 }
 import ./chromosome { BadRange, Chromosome, Run, Span, TooLong, is_greater }
+import ./decimals
+import ./lines
 import ./model { repeated }
 import ./page { Bases }
 import ./track { Track }
@@ -158,4 +160,43 @@ pub proof fn changed_byte_is_refused(file: [u8], at: Int, byte: u8) {
   claim if Track.from_bytes(file) succeeds { Track.from_bytes(file.with_item_at(at, byte)) fails }
 
   track.change_is_not_valid(file, at, byte)
+}
+
+// A track that's written as bedGraph reads back with its sizes and the same gap value, or any if
+// none was left out. Every base has the same bits, except that a NaN may become another.
+pub proof fn bedgraph_reads_back(saved: Track, left_out: F16?, gap: F16, sizes: [(Text, Int)]) {
+  require every_value_reads_back()
+  require track.are_sizes_of(sizes, saved.contents()), left_out is none or left_out == gap
+  claim if saved.to_bedgraph(left_out) returns text {
+    track.are_same_but_for_nans(Track.from_bedgraph(text, gap, sizes).contents(), saved.contents())
+  }
+
+  if saved.to_bedgraph(left_out) succeeds {
+    track.text_reads_back(saved.contents(), sizes, left_out, gap)
+  }
+}
+
+// Writes and parses every half float. That this returns true isn't proved, but a test runs it.
+fn every_value_reads_back() -> Bool {
+  claim if result { lines.values_read_back() }
+
+  for bits in 0..0x1_0000 {
+    invariant every value: F16 {
+      value.bits() >= bits or lines.spells(decimals.spelling_of(value), value)
+    }
+
+    if not value_reads_back(F16.from_bits(u16(bits))) { return false }
+  }
+
+  true
+}
+
+fn value_reads_back(value: F16) -> Bool {
+  claim if result { lines.spells(decimals.spelling_of(value), value) }
+
+  var text = ""
+  decimals.put(edit text, value)
+  parsed = decimals.parse(text) catch _ { return false }
+  lines.is_readable(text)
+    and parsed.bits() == if value.bits() & 0x7fff > 0x7c00 { 0x7e00 } else { value.bits() }
 }

@@ -1,5 +1,12 @@
 // A track is the coverage of a whole genome.
-part layout, plain_layout, bedgraph, plain_bedgraph, proofs/layout, proofs/damage, proofs/bedgraph
+part layout
+part plain_layout
+part bedgraph
+part plain_bedgraph
+part proofs/layout
+part proofs/damage
+part proofs/bedgraph
+part proofs/round_trip
 
 import crc
 import half { F16 }
