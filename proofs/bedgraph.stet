@@ -101,5 +101,4 @@ proof fn reads_to_a_line_end(start: Reading, text: [u8], at: Int, end: Int) {
 
   reads_part_of_a_line(before, text[at..end])
   texts_join(start, text[..at], text[at..end])
-  refusal_is_final(start, text, end + 1)
 }

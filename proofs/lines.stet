@@ -37,7 +37,6 @@ pub proof fn parses_back(interval: Interval) {
   number_reads_back(interval.from, 0)
   number_reads_back(interval.to, 0)
   prove spells(value, interval.value)
-  prove is_word(from) and is_word(to)
   prove line == interval.name + ['\t'] + (from + ['\t'] + (to + ['\t'] + value))
   prove fields_of(value) == [value]
   word_is_a_field(to, value)

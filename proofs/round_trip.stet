@@ -58,8 +58,6 @@ internal proof fn text_reads_back(whole: [Stored], sizes: [(Text, Int)], left_ou
   start = first_reading(gap, sizes)
   chromosomes_read_back(start, whole, whole.size, left_out)
   prove lines.meaning_of([]) is :skipped
-  after = with_text(start, text_of(whole, left_out))
-  prove with_line(after, []) == Reading { ..after, line_count: after.line_count + 1 }
 }
 
 proof fn chromosomes_read_back(start: Reading, whole: [Stored], count: Int, left_out: F16?) {
