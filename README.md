@@ -1,7 +1,8 @@
 # coverage
 
 A Stet package that stores per-base genome coverage as runs of half-precision floats. It answers the
-mean, the maximum and the bases above a threshold in any range, and saves and loads whole tracks.
+mean, the maximum and the bases above a threshold in any range, and saves and loads whole tracks,
+in its own binary layout or as bedGraph.
 
 Add it to a project with `stet add PATH/TO/THIS/FOLDER genomics/coverage`, and then:
 
@@ -63,6 +64,36 @@ inside the chromosome fails with `BadRange`.
 - **`cut_off` can also mean damage.** A record whose size was made too large looks the same.
 - The file's layout is described at the top of layout.stet.
 
+## bedGraph
+
+| On a `Track` | What it does |
+|-|-|
+| `Track.load_bedgraph(gap, sizes, next_piece)` | Reads text a piece at a time, until `next_piece` returns none |
+| `Track.from_bedgraph(text, gap, sizes)` | The same, all at once |
+| `save_bedgraph(gap, write)`, `to_bedgraph(gap)` | Writes a line for each run, in pieces or all at once |
+
+```stet
+gap = F16.from_f32(0.0)
+var reader = io.reader("in.bedgraph")
+track = Track.load_bedgraph(gap, [("chr1", 248_956_422), ("chrM", 16_569)], () => reader.next())
+io.save_with("out.bedgraph", write => track.save_bedgraph(gap, write))
+```
+
+- **Bases that no line covers get the `gap` value.** Use 0 for depth, or a NaN for no data. When
+  writing, runs of `gap` are left out, or none are if you don't pass it.
+- **`sizes` is optional.** With it, the track has exactly those chromosomes, in that order and of those
+  lengths. Without it, each ends where its last line does, so a gap at its end is lost. A track's own
+  sizes are `track.chromosomes.map((name, chromosome) => (name, chromosome.length))`.
+- **Reading fails with `BadLine { line, reason }`,** for the first bad line. The reason is `:malformed`,
+  `:value_too_large`, `:out_of_order`, `:not_in_sizes` or `:past_the_end`. Sizes that repeat a name or
+  have a negative length fail with `BadSizes`.
+- **Writing fails with `BadName { name }`,** before anything is written, if a name couldn't be read
+  back, as `chr 2`, `#2` and `track` couldn't.
+- **Values are rounded to half floats,** so 2049 is read as 2048. One of 65,520 or more is refused.
+- **bedGraph has no checksum or end mark,** so text that's cut off or damaged may still be read.
+- In pieces, the reader holds one piece and one line, however long that is, and the writer holds about
+  64 KB. NOTES.md has the exact rules of the text.
+
 ## Size and speed
 
 Runs are kept in pages, with a summary of each page, so `mean` and `maximum` take logarithmic time. The
@@ -85,6 +116,7 @@ slow/whole_genome.sh runs bench/main.stet on a simulated 30x human genome, with 
 | A mean or a maximum, of 100 to a million bases at a random place | 1 to 2 µs |
 | Counting all bases above 10, or above 30 | 0.03 s, or 1.1 s |
 | Saving, and loading | 6 s, and 8 s |
+| Writing, and reading, 24 GB of bedGraph (slow/whole_genome_bedgraph.sh) | 60 s, and 100 s |
 
 ## What's proved
 
@@ -114,6 +146,17 @@ slow/whole_genome.sh runs bench/main.stet on a simulated 30x human genome, with 
 - The reader behind `load` accepts the same files and gives the same track, however a file is split
   into pieces.
 - No range and no file can make this package's own code index out of range or overflow.
+- `from_bedgraph` gives the track that the plain reader in plain_bedgraph.stet does, or refuses the same
+  line for the same reason. So does the reader behind `load_bedgraph`, however the text is split into
+  pieces. Turning a value's text into a half float is only tested.
+- `from_bedgraph` ends. No text makes it panic, or the reader behind `load_bedgraph`, given enough stack
+  for a recursion that's at most ten calls deep.
+- `to_bedgraph` gives one line for each run that isn't left out, in order, and refuses exactly the
+  tracks that have a name that's empty, holds a space, tab, CR or LF, or would be skipped. A value's
+  digits are only tested.
+- What `to_bedgraph` returns, `from_bedgraph` reads back with the track's sizes and the same gap value
+  (any, if none was given). Every base has the same bits, except that a NaN may become another. That's
+  proved given that each single value reads back, which is tested on all 65,536.
 
 The laws about several calls are in proved.stet. The proofs assume that memory doesn't run out, and
 rely on what Stet's own `crc` and `leb128` claim.
@@ -126,6 +169,11 @@ rely on what Stet's own `crc` and `leb128` claim.
 - `save` and `load` themselves, which are two lines each. The writer and the reader that they call
   are those of `to_bytes` and `from_bytes`. That a failed write or read is passed on is tested.
 - That plain_layout.stet is the layout that layout.stet describes, by a file worked out by hand.
+- bedGraph values. Every half float is written with the fewest places, and numbers are rounded rightly
+  at and beside every tie. Which other spellings are accepted is tested by examples.
+- `save_bedgraph` and `load_bedgraph` themselves, which only call the proved writer and reader. It's
+  tested that a failed write or read is passed on, that a refused track has nothing written, that
+  pieces are small, that a long run takes no time, and which name a `BadName` or `BadSizes` gives.
 - Which of the other `BadFile`s a refusal gives, and its offset.
 - Other damage: a changed size, several changed bytes, and records that were lost, repeated or
   swapped. That can't be proved, since CRC-32C misses about one such change in 4 billion, and doesn't

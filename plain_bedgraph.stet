@@ -1,6 +1,6 @@
-// What bedGraph text means, written as a plain reader that takes one byte at a time and keeps a
-// value for each base. It shares no code with bedgraph.stet, which is proved against it. None of
-// this runs.
+// A plain reader of bedGraph, which takes one byte at a time and keeps a value for each base, and a
+// plain writer. They share no code with bedgraph.stet, which is proved against them. None of this
+// runs.
 part of track
 
 internal spec data Refusal { line: Int, reason: LineFault }
