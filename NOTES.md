@@ -1,9 +1,7 @@
 # Notes
 
 ## Open questions
-- **Is a bedGraph name that holds a CR malformed?** The ticket says that such a name can't be read
-  back, but its rules for reading don't mention one. Here it's malformed, since a stray CR would
-  otherwise start a second chromosome that looks like the first, and that couldn't be written again.
+None.
 
 ## Rules that must always hold
 1. Every base reads back with exactly the bits that I appended, and appending never changes an
@@ -21,11 +19,18 @@
    gave none), every base has the same bits, except that a NaN may become another NaN.
 9. However bedGraph text is split into pieces, I get the same track or the same refusal.
 10. No text crashes the bedGraph reader, and a refusal gives no partial track.
+11. A range's median is what I'd get by listing its bases, leaving out the NaNs, and taking the middle
+    in order of size.
 
 ## Other rules
 - The maximum of 0 and -0 is 0, but 0 isn't above a threshold of -0. Nothing is above a NaN.
 - A mean whose sum is zero is 0, even if every base is -0.
 - A range that has both infinities has a mean of NaN.
+- The median of an even number of values is exactly halfway between the two middle ones, even if no
+  half float has that value. A median of zero is 0, never -0.
+- Infinities take their place in a median's order. If a middle value is infinite, the median is that
+  infinity, and if the two are opposite infinities, it's NaN.
+- A long run costs a median no time per base, and a whole human chromosome is an ordinary range.
 - An empty range is allowed anywhere from base 0 to the chromosome's end.
 - A run of length 0 adds nothing, whether it's appended or in a file. Equal neighbors in a file merge.
 - A chromosome's name is any text, and is compared exactly. Chromosomes are saved in the order in
@@ -40,7 +45,8 @@ Reading bedGraph:
 - A line ends in LF or CRLF, which the last may lack. A CR with no LF after it isn't a line end.
 - A line is skipped if it has no fields, or its first begins with `#` or is exactly `track` or
   `browser`. The rest of it can be any bytes.
-- A name is UTF-8 with no CR. A byte order mark is part of the first field, like any character.
+- A name is UTF-8, and one that holds a CR is malformed. A byte order mark is part of the first field,
+  like any character.
 - Start and end are decimal digits, start is less than end, and end is at most 2^63 - 1.
 - A value is a decimal number with an optional sign, point and exponent, such as `.5` or `+5.E-1`, or
   `nan`, `-nan`, `inf` or `-inf` in any case. `+inf` and `infinity` are malformed.
