@@ -121,6 +121,7 @@ test "a range that isn't inside the chromosome is refused" {
     each((0, 11), (10, 11), (11, 11), (-1, 5), (6, 5), (Int.min_value(), Int.max_value()))
   expect chromosome.runs(from, to) fails BadRange { length: 10, .. }
   expect chromosome.mean(from, to) fails BadRange { length: 10, .. }
+  expect chromosome.median(from, to) fails BadRange { length: 10, .. }
   expect chromosome.count_above(from, to, zero) fails BadRange { length: 10, .. }
   expect chromosome.spans_above(from, to, zero) fails BadRange { length: 10, .. }
   expect chromosome.maximum(from, to) fails BadRange { length: 10, .. }

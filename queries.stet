@@ -98,6 +98,40 @@ fn Chromosome.totals(self, from: Bases, to: Bases) -> Totals {
   in_head.plus(between).plus(in_tail)
 }
 
+// Returns the middle one of a range's values in order of size, leaving out NaNs, or none if it's
+// empty or all NaN. With an even number of values, it's exactly halfway between the middle two.
+pub fn Chromosome.median(self, from: Int, to: Int) -> F64? fails BadRange {
+  claim succeeds == (0 <= from <= to <= @length)
+  claim never allocates
+  claim never frees
+  claim terminates
+
+  @check_range(from, to)
+  numbers = @count_over(from, to, ranks.lowest_number - 1)
+  if numbers == 0 { return none }
+  (above_lower, above_upper) = (numbers / 2, (numbers - 1) / 2)
+  lower = @nth_highest(from, to, above_lower)
+
+  // The two middle values are usually the same, and one count shows that sooner than a search.
+  is_shared = @count_over(from, to, rank_of(lower)) <= above_upper
+  upper = if is_shared { lower } else { @nth_highest(from, to, above_upper) }
+  Totals.of_run(lower, 1).plus(Totals.of_run(upper, 1)).mean()
+}
+
+// Returns the number that comes after `n` others, if a range's numbers are listed from the highest
+// down. A sort would allocate, so this is a binary search of the ranks, which counts 16 times.
+fn Chromosome.nth_highest(self, from: Bases, to: Bases, n: Bases) -> F16 {
+  proved require from <= to <= @length
+
+  var low = ranks.lowest_number, high = Rank.max_value()
+  while low < high {
+    bar = low + (high - low) / 2
+    if @count_over(from, to, bar) <= n { high = bar } else { low = bar + 1 }
+  }
+
+  ranks.number_of(low) else never
+}
+
 // Counts the bases in a range whose value is greater than a threshold.
 pub fn Chromosome.count_above(self, from: Int, to: Int, threshold: F16) -> Int fails BadRange {
   claim same as Chromosome.plain_count_above
