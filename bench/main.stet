@@ -36,10 +36,31 @@ fn check_answers(chromosome: Chromosome, pattern: [F16], edit rng: random.Rng) {
     is_right = chromosome.mean(from, from + width) == sum / F64(width)
       and chromosome.maximum(from, from + width) == F16.from_f32(peak)
       and chromosome.count_above(from, from + width, F16.from_f32(30.0)) == above
+      and chromosome.median(from, from + width) == tallied_median(pattern, from, from + width)
     if not is_right {
       fail WrongAnswer { what: "the range {from}..{from + width}" }
     }
   }
+}
+
+// The simulated depths are small whole numbers, so a tally of each puts them in order.
+fn tallied_median(pattern: [F16], from: Int, to: Int) -> F64 {
+  var tally = [0; 256]
+  for base in from..to {
+    tally[pattern[base % megabase].to_f32().to_int() else panic("depths are finite")] += 1
+  }
+
+  F64(depth_at(tally, (to - from - 1) / 2) + depth_at(tally, (to - from) / 2)) / 2.0
+}
+
+fn depth_at(tally: [Int], position: Int) -> Int {
+  var depth = 0, seen = tally[0]
+  while seen <= position {
+    depth += 1
+    seen += tally[depth]
+  }
+
+  depth
 }
 
 // Runs a query on ranges of one width, at random places in the track.
@@ -92,6 +113,21 @@ fn time_queries(track: Track, bases: Int) {
   }
 }
 
+// A median takes time for each run, so it's timed on exons and on whole chromosomes.
+fn time_medians(track: Track, bases: Int, pattern: [F16]) {
+  for width in [100, 1000] {
+    time_query("median", track, width, (it, from, to) => it.median(from, to) is not none)
+  }
+
+  // A chromosome is whole copies of the pattern, so the two have the same median.
+  expected = tallied_median(pattern, 0, megabase)
+  timed("median of each chromosome", bases, "base", () => {
+    for name, it in track.chromosomes {
+      if it.median(0, it.length) != expected { fail WrongAnswer { what: "the median of {name}" } }
+    }
+  })
+}
+
 fn main() -> u8 {
   [count_text, megabases_text, file] = Env.args() else return usage()
   count = count_text.to_int() else return usage()
@@ -114,6 +150,7 @@ fn main() -> u8 {
   track = timed("append_bases", bases, "base", () => build(count, megabases, pattern))
   for _, chromosome in track.chromosomes { check_answers(chromosome, pattern, edit rng) }
   time_queries(track, bases)
+  time_medians(track, bases, pattern)
 
   timed(
     "save",
