@@ -57,6 +57,36 @@ fn plain_units(value: F16) -> Int {
   if bits >= 0x8000 { -magnitude } else { magnitude }
 }
 
+// Whether this is the median of some bases. With an odd number of values, the middle two are one.
+spec fn is_median(median: F64?, bases: [F16]) -> Bool {
+  numbers = bases.count(value => not is_nan(value))
+  found = median else return numbers == 0
+  any lower: F16 {
+    any upper: F16 {
+      is_nth_highest(lower, numbers / 2, bases)
+        and is_nth_highest(upper, (numbers - 1) / 2, bases)
+        and is_halfway(found, lower, upper)
+    }
+  }
+}
+
+// Whether a number can come after `n` others, if some bases' numbers are listed from the highest
+// down. At most `n` are greater than it, and more than `n` are at least as great.
+spec fn is_nth_highest(number: F16, n: Int, bases: [F16]) -> Bool {
+  not is_nan(number)
+    and bases.count(value => is_greater(value, number)) <= n
+    and n < bases.count(value => not is_nan(value) and not is_greater(number, value))
+}
+
+spec fn is_halfway(median: F64, a: F16, b: F16) -> Bool {
+  has_infinity = signed_magnitude(a) == 0x7c00 or signed_magnitude(b) == 0x7c00
+  has_minus_infinity = signed_magnitude(a) == -0x7c00 or signed_magnitude(b) == -0x7c00
+  if has_infinity and has_minus_infinity { return identical(median, F64.nan()) }
+  if has_infinity { return identical(median, F64.infinity()) }
+  if has_minus_infinity { return identical(median, -F64.infinity()) }
+  rounding.is_exact(median, plain_units(a) + plain_units(b), 2)
+}
+
 fn Chromosome.plain_count_above(self, from: Int, to: Int, threshold: F16) -> Int fails BadRange {
   claim never panics
 

@@ -106,8 +106,12 @@ pub fn Chromosome.median(self, from: Int, to: Int) -> F64? fails BadRange {
   claim never frees
   claim terminates
 
+  // This holds even for a range that's too long to list.
+  claim if succeeds { is_median(result, @bases[from..to]) }
+
   @check_range(from, to)
   numbers = @count_over(from, to, ranks.lowest_number - 1)
+  proof numbers_are_over_nans(@bases[from..to])
   if numbers == 0 { return none }
   (above_lower, above_upper) = (numbers / 2, (numbers - 1) / 2)
   lower = @nth_highest(from, to, above_lower)
@@ -115,16 +119,38 @@ pub fn Chromosome.median(self, from: Int, to: Int) -> F64? fails BadRange {
   // The two middle values are usually the same, and one count shows that sooner than a search.
   is_shared = @count_over(from, to, rank_of(lower)) <= above_upper
   upper = if is_shared { lower } else { @nth_highest(from, to, above_upper) }
-  Totals.of_run(lower, 1).plus(Totals.of_run(upper, 1)).mean()
+
+  proof ranks_give_the_place(@bases[from..to], above_lower, lower)
+  proof ranks_give_the_place(@bases[from..to], above_upper, upper)
+  halfway(lower, upper)
+}
+
+fn halfway(lower: F16, upper: F16) -> F64 {
+  proved require not is_nan(lower) and not is_nan(upper)
+  claim is_halfway(result, lower, upper)
+
+  both = Totals.of_run(lower, 1).plus(Totals.of_run(upper, 1))
+  mean = both.mean() else never
+  proof if both.infinities + both.minus_infinities == 0 {
+    rounding.mean_of_two_is_exact(mean, both.sum)
+  }
+
+  mean
 }
 
 // Returns the number that comes after `n` others, if a range's numbers are listed from the highest
 // down. A sort would allocate, so this is a binary search of the ranks, which counts 16 times.
 fn Chromosome.nth_highest(self, from: Bases, to: Bases, n: Bases) -> F16 {
   proved require from <= to <= @length
+  proved require n < model.count_over(@bases[from..to], ranks.lowest_number - 1)
+  claim is_nth_by_rank(result, n, @bases[from..to])
 
   var low = ranks.lowest_number, high = Rank.max_value()
   while low < high {
+    invariant ranks.lowest_number <= low <= high
+    invariant model.count_over(@bases[from..to], high) <= n
+    invariant n < model.count_over(@bases[from..to], low - 1)
+
     bar = low + (high - low) / 2
     if @count_over(from, to, bar) <= n { high = bar } else { low = bar + 1 }
   }

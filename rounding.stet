@@ -20,6 +20,22 @@ pub spec fn is_nearest(mean: F64, units: Int, count: Int) -> Bool {
   if significand % 2 == 0 { -count <= 2 * error <= count } else { -count < 2 * error < count }
 }
 
+// Whether `mean` is exactly `units / count` units of 2^-24, and isn't -0.
+pub spec fn is_exact(mean: F64, units: Int, count: Int) -> Bool {
+  bits = Int(mean.bits())
+  if units == 0 { return bits == 0 }
+  (is_negative, exponent) = (bits >= 1 << 63, bits / (1 << 52) % 2048)
+  significand = (1 << 52) + bits % (1 << 52)
+  if is_negative != (units < 0) or not (0 < exponent <= 1075 - 24) { return false }
+  significand * count == max(units, -units) << (1075 - 24 - exponent)
+}
+
+// The mean of two half floats needs no rounding.
+pub proof fn mean_of_two_is_exact(mean: F64, units: Int) {
+  require -(2 << 40) <= units <= 2 << 40, is_nearest(mean, units, 2)
+  claim is_exact(mean, units, 2)
+}
+
 // Returns the mean of `count` half floats whose sum is `units`.
 pub fn nearest_mean(units: i128, count: Int) -> F64 {
   proved require count > 0 and -(count << 40) <= units <= count << 40
