@@ -57,6 +57,50 @@ fn plain_units(value: F16) -> Int {
   if bits >= 0x8000 { -magnitude } else { magnitude }
 }
 
+// Like `plain_mean`, this shares only `nearest_mean` with the real query.
+fn Chromosome.plain_median(self, from: Int, to: Int) -> F64? fails BadRange {
+  claim if 0 <= from <= to <= @length {
+    succeeds and is_median(result, @bases[from..to])
+  } else {
+    fails refusal and refusal == BadRange { from, to, length: @length }
+  }
+
+  @check_range(from, to)
+  var numbers = List<F16>()
+  for base in from..to {
+    invariant numbers == @bases[from..base].filter(value => not is_nan(value))
+
+    value = @value_at(base)
+    if not is_nan(value) { numbers.push(value) }
+  }
+
+  if numbers.is_empty() { return none }
+  numbers.sort_by(signed_magnitude)
+  (lower, upper) = (numbers[(numbers.size - 1) / 2], numbers[numbers.size / 2])
+  proof sorting_gives_the_place(@bases[from..to], numbers, (numbers.size - 1) / 2)
+  proof sorting_gives_the_place(@bases[from..to], numbers, numbers.size / 2)
+  prove numbers.size == @bases[from..to].count(value => not is_nan(value))
+  prove is_nth_highest(lower, numbers.size / 2, @bases[from..to])
+  prove is_nth_highest(upper, (numbers.size - 1) / 2, @bases[from..to])
+  plain_halfway(lower, upper)
+}
+
+fn plain_halfway(lower: F16, upper: F16) -> F64 {
+  proved require not is_nan(lower) and not is_nan(upper) and not is_greater(lower, upper)
+  claim is_halfway(result, lower, upper)
+
+  match (signed_magnitude(lower), signed_magnitude(upper)) {
+    (-0x7c00, 0x7c00) => F64.nan()
+    (-0x7c00, _) => -F64.infinity()
+    (_, 0x7c00) => F64.infinity()
+    else => {
+      units = plain_units(lower) + plain_units(upper)
+      proof rounding.mean_of_two_is_exact(rounding.nearest_mean(units, 2), units)
+      rounding.nearest_mean(units, 2)
+    }
+  }
+}
+
 // Whether this is the median of some bases. With an odd number of values, the middle two are one.
 spec fn is_median(median: F64?, bases: [F16]) -> Bool {
   numbers = bases.count(value => not is_nan(value))

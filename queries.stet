@@ -101,6 +101,7 @@ fn Chromosome.totals(self, from: Bases, to: Bases) -> Totals {
 // Returns the middle one of a range's values in order of size, leaving out NaNs, or none if it's
 // empty or all NaN. With an even number of values, it's exactly halfway between the middle two.
 pub fn Chromosome.median(self, from: Int, to: Int) -> F64? fails BadRange {
+  claim same as Chromosome.plain_median
   claim succeeds == (0 <= from <= to <= @length)
   claim never allocates
   claim never frees
@@ -122,6 +123,7 @@ pub fn Chromosome.median(self, from: Int, to: Int) -> F64? fails BadRange {
 
   proof ranks_give_the_place(@bases[from..to], above_lower, lower)
   proof ranks_give_the_place(@bases[from..to], above_upper, upper)
+  proof median_is_unique(@bases[from..to])
   halfway(lower, upper)
 }
 

@@ -36,6 +36,11 @@ pub proof fn mean_of_two_is_exact(mean: F64, units: Int) {
   claim is_exact(mean, units, 2)
 }
 
+pub proof fn exact_half_is_unique(a: F64, b: F64, units: Int) {
+  require is_exact(a, units, 2), is_exact(b, units, 2)
+  claim identical(a, b)
+}
+
 // Returns the mean of `count` half floats whose sum is `units`.
 pub fn nearest_mean(units: i128, count: Int) -> F64 {
   proved require count > 0 and -(count << 40) <= units <= count << 40

@@ -1,4 +1,4 @@
-// Lemmas that say that counts of ranks find a number's place in order of size.
+// Lemmas that say that counting ranks finds the same middle numbers as sorting does.
 part of chromosome
 
 // This is `is_nth_highest` for ranks, which put -0 before 0.
@@ -15,4 +15,75 @@ proof fn numbers_are_over_nans(bases: [F16]) {
 proof fn ranks_give_the_place(bases: [F16], n: Int, number: F16) {
   require is_nth_by_rank(number, n, bases)
   claim is_nth_highest(number, n, bases)
+}
+
+proof fn sorting_gives_the_place(bases: [F16], in_order: [F16], at: Int) {
+  require is_permutation(in_order, bases.filter(value => not is_nan(value)))
+  require in_order.sorted((a, b) => signed_magnitude(a) < signed_magnitude(b))
+  require 0 <= at < in_order.size
+  claim is_nth_highest(in_order[at], in_order.size - 1 - at, bases)
+
+  number = in_order[at]
+  permutation_all(in_order, bases.filter(value => not is_nan(value)), value => not is_nan(value))
+  prove every value in in_order { not is_nan(value) }
+  numbers_have_the_count(bases, in_order, value => is_greater(value, number))
+  numbers_have_the_count(
+    bases,
+    in_order,
+    value => not is_nan(value) and not is_greater(number, value),
+  )
+
+  // None is greater up to `at`, and none is less from there on.
+  prove in_order[..at + 1].count(value => is_greater(value, number)) == 0
+  prove in_order.count(value => is_greater(value, number)) <= in_order.size - 1 - at
+  prove in_order[at..].count(value => not is_nan(value) and not is_greater(number, value))
+    == in_order.size - at
+  prove in_order.count(value => not is_nan(value) and not is_greater(number, value))
+    >= in_order.size - at
+}
+
+proof fn numbers_have_the_count(bases: [F16], numbers: [F16], is_counted: fn(F16) -> Bool) {
+  require is_permutation(numbers, bases.filter(value => not is_nan(value)))
+  require every value: F16 { not (is_nan(value) and is_counted(value)) }
+  claim numbers.count(is_counted) == bases.count(is_counted)
+
+  prove every end in 0..bases.size + 1 {
+    bases[..end].filter(value => not is_nan(value)).count(is_counted)
+      == bases[..end].count(is_counted)
+  }
+}
+
+proof fn median_is_unique(bases: [F16]) {
+  claim every a: F64 {
+    every b: F64 {
+      if is_median(a, bases) and is_median(b, bases) { identical(a, b) }
+    }
+  }
+
+  numbers = bases.count(value => not is_nan(value))
+  place_has_one_size(bases, numbers / 2)
+  place_has_one_size(bases, (numbers - 1) / 2)
+  prove every units: Int {
+    every a: F64 {
+      every b: F64 {
+        if rounding.is_exact(a, units, 2) and rounding.is_exact(b, units, 2) { identical(a, b) }
+      }
+    }
+  } by {
+    rounding.exact_half_is_unique(a, b, units)
+  }
+}
+
+// Only 0 and -0 can have the same place.
+proof fn place_has_one_size(bases: [F16], n: Int) {
+  claim every a: F16 {
+    every b: F16 {
+      if is_nth_highest(a, n, bases) and is_nth_highest(b, n, bases) { not is_greater(a, b) }
+    }
+  } by {
+    prove if is_greater(a, b) {
+      bases.count(value => not is_nan(value) and not is_greater(a, value))
+        <= bases.count(value => is_greater(value, b))
+    }
+  }
 }
