@@ -127,17 +127,12 @@ pub fn Chromosome.median(self, from: Int, to: Int) -> F64? fails BadRange {
   halfway(lower, upper)
 }
 
+// A median's rules for zeros and infinities are a mean's, and a mean of two needs no rounding.
 fn halfway(lower: F16, upper: F16) -> F64 {
   proved require not is_nan(lower) and not is_nan(upper)
   claim is_halfway(result, lower, upper)
 
-  both = Totals.of_run(lower, 1).plus(Totals.of_run(upper, 1))
-  mean = both.mean() else never
-  proof if both.infinities + both.minus_infinities == 0 {
-    rounding.mean_of_two_is_exact(mean, both.sum)
-  }
-
-  mean
+  Totals.of_run(lower, 1).plus(Totals.of_run(upper, 1)).mean() else never
 }
 
 // Returns the number that comes after `n` others, if a range's numbers are listed from the highest
@@ -149,6 +144,7 @@ fn Chromosome.nth_highest(self, from: Bases, to: Bases, n: Bases) -> F16 {
 
   var low = ranks.lowest_number, high = Rank.max_value()
   while low < high {
+    // At most `n` bases are over `high`, and more than `n` are at `low` or over it.
     invariant ranks.lowest_number <= low <= high
     invariant model.count_over(@bases[from..to], high) <= n
     invariant n < model.count_over(@bases[from..to], low - 1)

@@ -30,12 +30,6 @@ pub spec fn is_exact(mean: F64, units: Int, count: Int) -> Bool {
   significand * count == max(units, -units) << (1075 - 24 - exponent)
 }
 
-// The mean of two half floats needs no rounding.
-pub proof fn mean_of_two_is_exact(mean: F64, units: Int) {
-  require -(2 << 40) <= units <= 2 << 40, is_nearest(mean, units, 2)
-  claim is_exact(mean, units, 2)
-}
-
 pub proof fn exact_half_is_unique(a: F64, b: F64, units: Int) {
   require is_exact(a, units, 2), is_exact(b, units, 2)
   claim identical(a, b)

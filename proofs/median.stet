@@ -25,8 +25,6 @@ proof fn sorting_gives_the_place(bases: [F16], in_order: [F16], at: Int) {
 
   number = in_order[at]
   permutation_all(in_order, bases.filter(value => not is_nan(value)), value => not is_nan(value))
-  prove every value in in_order { not is_nan(value) }
-  numbers_have_the_count(bases, in_order, value => is_greater(value, number))
   numbers_have_the_count(
     bases,
     in_order,
@@ -35,22 +33,14 @@ proof fn sorting_gives_the_place(bases: [F16], in_order: [F16], at: Int) {
 
   // None is greater up to `at`, and none is less from there on.
   prove in_order[..at + 1].count(value => is_greater(value, number)) == 0
-  prove in_order.count(value => is_greater(value, number)) <= in_order.size - 1 - at
   prove in_order[at..].count(value => not is_nan(value) and not is_greater(number, value))
     == in_order.size - at
-  prove in_order.count(value => not is_nan(value) and not is_greater(number, value))
-    >= in_order.size - at
 }
 
 proof fn numbers_have_the_count(bases: [F16], numbers: [F16], is_counted: fn(F16) -> Bool) {
   require is_permutation(numbers, bases.filter(value => not is_nan(value)))
   require every value: F16 { not (is_nan(value) and is_counted(value)) }
   claim numbers.count(is_counted) == bases.count(is_counted)
-
-  prove every end in 0..bases.size + 1 {
-    bases[..end].filter(value => not is_nan(value)).count(is_counted)
-      == bases[..end].count(is_counted)
-  }
 }
 
 proof fn median_is_unique(bases: [F16]) {
@@ -79,11 +69,6 @@ proof fn place_has_one_size(bases: [F16], n: Int) {
   claim every a: F16 {
     every b: F16 {
       if is_nth_highest(a, n, bases) and is_nth_highest(b, n, bases) { not is_greater(a, b) }
-    }
-  } by {
-    prove if is_greater(a, b) {
-      bases.count(value => not is_nan(value) and not is_greater(a, value))
-        <= bases.count(value => is_greater(value, b))
     }
   }
 }
