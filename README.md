@@ -1,8 +1,8 @@
 # coverage
 
 A Stet package that stores per-base genome coverage as runs of half-precision floats. It answers the
-mean, the maximum and the bases above a threshold in any range, and saves and loads whole tracks,
-in its own binary layout or as bedGraph.
+mean, the median, the maximum and the bases above a threshold in any range, and saves and loads whole
+tracks, in its own binary layout or as bedGraph.
 
 Add it to a project with `stet add PATH/TO/THIS/FOLDER genomics/coverage`, and then:
 
@@ -29,7 +29,7 @@ fn main() {
 The package touches no files itself. This example does, so if your package.stet has `limits`, add
 `may edit sample.cov` to them.
 
-demo/main.stet shows the other queries. Build it with `stet build demo/main.stet -o tmp/demo`, and
+demo/main.stet shows more queries. Build it with `stet build demo/main.stet -o tmp/demo`, and
 run `tmp/demo tmp/demo.cov`.
 
 ## Calls
@@ -43,6 +43,7 @@ inside the chromosome fails with `BadRange`.
 | `append_run(value, length)` | Appends `length` bases of one value |
 | `length`, `get(base)` | The number of bases, and one base's value or none |
 | `mean(from, to)` | The F64 that's nearest to the exact mean |
+| `median(from, to)` | The middle value in order of size, or exactly halfway between the middle two, as an F64 |
 | `maximum(from, to)` | The largest value |
 | `count_above(from, to, threshold)` | How many bases are greater than the threshold |
 | `spans_above(from, to, threshold)` | Where those bases are, as an iterator of `{ from, to }` |
@@ -54,8 +55,8 @@ inside the chromosome fails with `BadRange`.
 | `save(write)`, `Track.load(next_piece)` | Writes or reads the track a piece at a time |
 | `to_bytes()`, `Track.from_bytes(bytes)` | The same, all at once. Loading fails with `BadFile` |
 
-- **A NaN is a base with no data.** Queries leave it out, so `mean` and `maximum` return none for a
-  range that's empty or all NaN.
+- **A NaN is a base with no data.** Queries leave it out, so `mean`, `median` and `maximum` return
+  none for a range that's empty or all NaN.
 - **Half floats are coarse.** `F16.from_f32` keeps whole depths exact up to 2,048, rounds larger ones,
   and turns 65,520 or more into infinity. A range that has an infinity has an infinite mean. A
   threshold is a half float too, so one of 2,051 is 2,052.
@@ -98,7 +99,9 @@ io.save_with("out.bedgraph", write => track.save_bedgraph(gap, write))
 
 Runs are kept in pages, with a summary of each page, so `mean` and `maximum` take logarithmic time. The
 threshold queries visit each page's summary in the range, and read only the pages that the threshold
-cuts through.
+cuts through. `median` searches with up to 34 such counts, so it takes time for each run in the range,
+and none for each base. That's under a second for the longest human chromosome at 30x, and up to 7 s if
+every base differs from the next and the values are spread widely.
 
 A page takes about 640 bytes however few runs it has, and is full at 128 runs or 65,536 bases. So a run
 takes about 5 bytes of memory if runs are short, as in per-base coverage, but 90 if they're 10,000
@@ -114,6 +117,8 @@ slow/whole_genome.sh runs bench/main.stet on a simulated 30x human genome, with 
 | Memory, and the file | 4.8 GB, and 2.8 GB |
 | Building it with `append_bases` | 9 s |
 | A mean or a maximum, of 100 to a million bases at a random place | 1 to 2 µs |
+| A median of 100 to 1,000 bases at a random place | 3 to 6 µs |
+| The medians of all 24 chromosomes | 11 s |
 | Counting all bases above 10, or above 30 | 0.03 s, or 1.1 s |
 | Saving, and loading | 6 s, and 8 s |
 | Writing, and reading, 24 GB of bedGraph (slow/whole_genome_bedgraph.sh) | 60 s, and 100 s |
@@ -131,6 +136,10 @@ slow/whole_genome.sh runs bench/main.stet on a simulated 30x human genome, with 
 - `maximum`, `mean` and `count_above` give the same answers as the base-by-base scans in plain.stet.
 - A mean of finite values is the F64 that's nearest to their exact mean, and a tie goes to the even
   one. That holds however long the range is.
+- `median` gives what listing the range's bases, leaving out NaNs and sorting them does, as in
+  plain.stet. However long the range is, it's the middle value, or exactly halfway between the middle
+  two, and is never -0. It's infinite if a middle value is, or NaN if they're opposite infinities, and
+  none exactly when the range is empty or all NaN.
 - A whole walk of `spans_above` gives all the range's bases above the threshold and no others, in
   order, in spans that never touch. Their lengths add up to `count_above`.
 - A range is refused exactly when it isn't inside the chromosome.
@@ -166,6 +175,7 @@ rely on what Stet's own `crc` and `leb128` claim.
 - The proofs see floats as their bits. That half floats are ordered and valued as the proofs take
   them to be is tested on all 65,536 of them. What they take "nearest F64" to mean is tested against
   the processor's division, and against exact fractions.
+- That a long run costs `median` no time per base.
 - `save` and `load` themselves, which are two lines each. The writer and the reader that they call
   are those of `to_bytes` and `from_bytes`. That a failed write or read is passed on is tested.
 - That plain_layout.stet is the layout that layout.stet describes, by a file worked out by hand.
