@@ -125,6 +125,11 @@ slow/whole_genome.sh runs bench/main.stet on a simulated 30x human genome, with 
 
 ## What's proved
 
+Several rules compare the code with a plain version, which is slow but short enough to check by eye.
+The laws about several calls are in proved.stet. The proofs assume that memory doesn't run out, and
+rely on what Stet's own libraries claim.
+
+**Storing**
 - A chromosome holds exactly the bits that were appended, in order. An append fails only if the
   length would pass 2^63 - 1, and then changes no base.
 - A name finds the chromosome that has exactly that name. Appending by name changes no other
@@ -133,60 +138,62 @@ slow/whole_genome.sh runs bench/main.stet on a simulated 30x human genome, with 
   appended.
 - The runs cover consecutive bases with no gaps or overlaps, and their lengths add up to the
   chromosome's. Neighboring bases share a run exactly when their bits are equal.
+
+**Queries,** however long the range is
 - `maximum`, `mean` and `count_above` give the same answers as the base-by-base scans in plain.stet.
 - A mean of finite values is the F64 that's nearest to their exact mean, and a tie goes to the even
-  one. That holds however long the range is.
-- `median` gives what listing the range's bases, leaving out NaNs and sorting them does, as in
-  plain.stet. However long the range is, it's the middle value, or exactly halfway between the middle
-  two, and is never -0. It's infinite if a middle value is, or NaN if they're opposite infinities, and
-  none exactly when the range is empty or all NaN.
-- A whole walk of `spans_above` gives all the range's bases above the threshold and no others, in
+  one.
+- `median` is what you'd get by listing the range's bases, leaving out NaNs and sorting: the middle
+  value, or exactly halfway between the middle two. It's none exactly when the range is empty or all NaN.
+- A median is never -0. If a middle value is infinite, the median is that infinity, or NaN if the
+  middle two are opposite infinities.
+- A whole loop over `spans_above` gives all the range's bases above the threshold and no others, in
   order, in spans that never touch. Their lengths add up to `count_above`.
-- A range is refused exactly when it isn't inside the chromosome.
-- Every query ends, and so does a loop over runs or spans. No query allocates or frees memory, and
-  nor does stepping through runs or spans. That's checked in this package's own native build. To have
-  it checked in yours, write `claim never allocates` on your function. JavaScript isn't covered.
+- A range is refused exactly when it isn't inside the chromosome. No range can make this package's own
+  code index out of range or overflow.
+- Every query ends, and so does a loop over runs or spans.
+- No query allocates or frees memory, and nor does stepping through runs or spans. That's checked in
+  this package's own native build. To have it checked in yours, write `claim never allocates` on your
+  function. JavaScript isn't covered.
+
+**Binary files**
 - What `to_bytes` returns, `from_bytes` loads back with the same names in the same order, and the
   same bits in every base. Both of them end.
-- `from_bytes` accepts exactly the files that the plain reader in plain_layout.stet does. If it accepts
-  a file, it refuses that file cut off anywhere, with bytes added at its end, or with any one byte
+- `from_bytes` accepts exactly the files that the plain reader in plain_layout.stet does. No file can
+  make this package's own code index out of range or overflow.
+- A good file is refused once it's cut off anywhere, has bytes added at its end, or has any one byte
   changed that isn't in a record's size.
 - `from_bytes` says `not_a_track` exactly when a file doesn't start as a track does, however short it is.
-- The reader behind `load` accepts the same files and gives the same track, however a file is split
-  into pieces.
-- No range and no file can make this package's own code index out of range or overflow.
-- `from_bedgraph` gives the track that the plain reader in plain_bedgraph.stet does, or refuses the same
-  line for the same reason. So does the reader behind `load_bedgraph`, however the text is split into
-  pieces. Turning a value's text into a half float is only tested.
-- `from_bedgraph` ends. No text makes it panic, or the reader behind `load_bedgraph`, given enough stack
-  for a recursion that's at most ten calls deep.
-- `to_bedgraph` gives one line for each run that isn't left out, in order, and refuses exactly the
-  tracks that have a name that's empty, holds a space, tab, CR or LF, or would be skipped. A value's
-  digits are only tested.
-- What `to_bedgraph` returns, `from_bedgraph` reads back with the track's sizes and the same gap value
-  (any, if none was given). Every base has the same bits, except that a NaN may become another. That's
-  proved given that each single value reads back, which is tested on all 65,536.
+- Splitting a file into pieces doesn't change whether it loads, or the track that it gives.
 
-The laws about several calls are in proved.stet. The proofs assume that memory doesn't run out, and
-rely on what Stet's own `crc` and `leb128` claim.
+**bedGraph,** apart from how a value is read and written, which is only tested
+- `from_bedgraph` gives the track that the plain reader in plain_bedgraph.stet does, or refuses the same
+  line for the same reason.
+- Splitting the text into pieces doesn't change the track or the refusal.
+- `from_bedgraph` ends. No text makes reading panic, whole or in pieces, unless the stack runs out.
+- `to_bedgraph` gives one line for each run that isn't left out, in order. It refuses a track exactly
+  when a name is empty, holds a space, tab, CR or LF, or would make its line be skipped.
+- What `to_bedgraph` returns, `from_bedgraph` reads back with the track's sizes and the same gap value
+  (any, if none was given). Every base has the same bits, except that a NaN may become another.
 
 ## What's only tested
 
-- The proofs see floats as their bits. That half floats are ordered and valued as the proofs take
-  them to be is tested on all 65,536 of them. What they take "nearest F64" to mean is tested against
-  the processor's division, and against exact fractions.
-- That a long run costs `median` no time per base.
-- `save` and `load` themselves, which are two lines each. The writer and the reader that they call
-  are those of `to_bytes` and `from_bytes`. That a failed write or read is passed on is tested.
-- That plain_layout.stet is the layout that layout.stet describes, by a file worked out by hand.
-- bedGraph values. Every half float is written with the fewest places, and numbers are rounded rightly
-  at and beside every tie. Which other spellings are accepted is tested by examples.
-- `save_bedgraph` and `load_bedgraph` themselves, which only call the proved writer and reader. It's
-  tested that a failed write or read is passed on, that a refused track has nothing written, that
-  pieces are small, that a long run takes no time, and which name a `BadName` or `BadSizes` gives.
-- Which of the other `BadFile`s a refusal gives, and its offset.
-- Other damage: a changed size, several changed bytes, and records that were lost, repeated or
-  swapped. That can't be proved, since CRC-32C misses about one such change in 4 billion, and doesn't
-  stop a forgery.
+- **What a float's bits mean.** The proofs see only bits. Tests check their idea of a half float's value
+  and order on all 65,536, and their idea of the nearest F64 against the processor's division and
+  exact fractions.
+- **bedGraph values,** including which ones are malformed or too large. Every half float is written
+  with the fewest places and reads back. Numbers are rounded rightly at and beside every tie. Other
+  spellings are tested by examples.
+- **The calls that work in pieces:** `save`, `load`, `save_bedgraph` and `load_bedgraph`. Each is two or
+  three lines that call the proved writer or reader. Tests check that a failed write or read is passed
+  on, and that `save_bedgraph` writes small pieces, and nothing for a refused track.
+- **Time.** Tests check that a long run costs `median` and bedGraph no time per base. The other speeds
+  above are only measured.
+- **A refusal's details:** which name a `BadName` or `BadSizes` gives, and a `BadFile`'s reason and
+  offset, apart from `not_a_track`.
+- **Other damage to a binary file:** a changed size, several changed bytes, and records that were lost,
+  repeated or swapped. Catching these can't be proved, since CRC-32C misses about one such change in 4
+  billion, and doesn't stop a forgery.
+- **That plain_layout.stet is the layout that layout.stet describes,** by a file worked out by hand.
 
 A negative length for `append_run` is checked at run time, and panics.
