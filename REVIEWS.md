@@ -1,5 +1,48 @@
 # Reviews
 
+## 2027-01-07, at bbbb41f
+
+**No bug found.** This looked where the review below didn't, from a separate program that imports the
+package. The README's list of what's proved wasn't checked again.
+
+- Five builds gave the same answers as a model in Python: JavaScript, Wasm, native with and without
+  AVX-512, and a development build. That's 14,400 ranges, 190,000 bedGraph values, and the saved bytes
+  and bedGraph of 240 tracks. They had batches that end around 64 bases, lengths around 2^32, 2^53 and
+  2^63, copies that were then changed, removed chromosomes, and names such as `__proto__` or with a NUL.
+- 720 binary files from another writer. Those with split, padded or empty runs loaded as the same
+  track. Bad records with right checksums, and sizes up to 2^64 - 1, were refused with the right reason.
+- A converter with 46 MB of bedGraph, piped into itself, through a link or a named pipe, and saving over
+  its own input. Nothing was lost. It refused gzip, UTF-16, the other format, the same data twice, a
+  file that shrank while it was read, and a binary file that was overwritten. A full disk was reported.
+- 64 tasks that query one chromosome agreed with one task. A caller that has `claim never allocates`
+  and `claim never frees` over the range queries passes `stet release`.
+- Time grew in step with size from 1 to 4 million runs, in JavaScript too. 200,000 scaffolds, and
+  appends mixed with queries, were quick.
+
+### For the owner to decide
+These follow README.md or NOTES.md, but give a wrong track with no warning. Those in the review below
+are still open.
+
+1. **A bedGraph whose writer died usually looks whole.** This goes further than item 3 below, since
+   there's usually no missing LF to show it: `save_bedgraph` ends each piece at a line's end. Of 20
+   writers that were killed while writing to standard output, 18 left a short file that ended in LF,
+   and 19 left one that was read. A writer that fails before its first line leaves empty text, which
+   with sizes is a whole genome of gap. Should the README tell callers to check that the writer finished?
+2. **A bedGraph that's overwritten in place while it's read gives a mix of the old and the new.** That
+   happened 8 times out of 8, with two samples whose lines had the same positions and widths. Replacing
+   it by a rename, as `io.save_with` does, is safe.
+3. **Writing with a gap and reading without sizes loses whole chromosomes.** The lines `chr1 0 4 10`,
+   `chr1 4 10 0` and `chrY 0 10 0`, written and read back with a gap of 0, have no chrY, and chr1's median
+   goes from 0 to 10. The README warns only that a gap at a chromosome's end is lost.
+4. **Sizes may name a chromosome that no line can.** With a size of 10 for `#1` or `track`, the line
+   `#1 0 10 30` or `track 0 10 30` is skipped, and the chromosome is all gap. Writing refuses such names.
+5. **A value that's too small isn't refused, though one that's too large is.** `2e-8` is read as 0, and
+   `4e-8` as about 6e-8. That could matter for coverage that's scaled to add up to 1.
+
+On speed: the median of 249 million bases at 30x took 1.2 to 1.3 s here, where the README says under a
+second. In JavaScript it took 23 s, and the program took 1.2 GB, against 370 MB natively. The README
+doesn't say that its sizes and speeds are for native builds.
+
 ## 2027-01-07, at 3f7b01b
 
 **No bug found.** Everything was tried from a separate program that imports the package, in a native
