@@ -153,6 +153,23 @@ test "a piece may end anywhere, even inside a character or a CRLF" {
   }
 }
 
+// Reads text all at once or a byte at a time. A test that calls this runs both ways.
+fn read(text: [u8], sizes: [(Text, Int)]? = none) -> Track {
+  if each(true, false) { return Track.from_bedgraph(text, zero, sizes) }
+  var pieces = text.chunks(1)
+  Track.load_bedgraph(zero, sizes, () => pieces.next().map(piece => copy piece))
+}
+
+fn with_or_without(sizes: List<(Text, Int)>) -> List<(Text, Int)>? { each(some(sizes), none) }
+
+test "a CR with no LF after it is malformed, even in a line that would be skipped" {
+  text = "track type=bedGraph\rchr1 0 5 10\rchr1 5 9 30\r"
+  sizes = with_or_without([("chr1", 9)])
+  expect read(text, sizes) fails BadLine { line: 1, reason: :malformed }
+  expect read("chr1 0 5 10\n# note\rchr1 5 9 30\n") fails BadLine { line: 2, reason: :malformed }
+  expect (try read(text.replace("\r", "\r\n"), sizes).get("chr1")).median(0, 9) == 10.0
+}
+
 test "a line may be far longer than a piece" {
   name = "c".repeat(200_000)
   track = in_pieces("{name}{" ".repeat(200_000)}0 5 1.{"0".repeat(200_000)}\n", 3, zero)
