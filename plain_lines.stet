@@ -15,12 +15,10 @@ pub spec fn meaning_of(line: [u8]) -> Meaning {
 
   claim if result is :interval(it) { 0 <= it.from < it.to <= Int.max_value() }
 
+  if line.has('\r') { return :refused(:malformed) }
   fields = fields_of(line)
   if fields.size == 0 or starts_no_data(fields[0]) { return :skipped }
-  if fields.size != 4 or not is_utf8(fields[0]) or fields[0].has('\r') {
-    return :refused(:malformed)
-  }
-
+  if fields.size != 4 or not is_utf8(fields[0]) { return :refused(:malformed) }
   from = fields[1].parse_digits(10) else return :refused(:malformed)
   to = fields[2].parse_digits(10) else return :refused(:malformed)
 

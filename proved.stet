@@ -176,6 +176,15 @@ pub proof fn bedgraph_reads_back(saved: Track, left_out: F16?, gap: F16, sizes: 
   }
 }
 
+// Text that has a CR with no LF after it is refused, wherever that CR is. So lines that end in CR
+// alone are never taken for one line, and lost.
+pub proof fn lone_cr_is_refused(text: [u8], at: Int, gap: F16, sizes: [(Text, Int)]?) {
+  require 0 <= at < text.size, text[at] == '\r', at + 1 == text.size or text[at + 1] != '\n'
+  claim Track.from_bedgraph(text, gap, sizes) fails
+
+  track.lone_cr_gives_a_refusal(text, at, gap, sizes)
+}
+
 // Writes and parses every half float. That this returns true isn't proved, but a test runs it.
 fn every_value_reads_back() -> Bool {
   claim if result { lines.values_read_back() }

@@ -102,3 +102,23 @@ proof fn reads_to_a_line_end(start: Reading, text: [u8], at: Int, end: Int) {
   reads_part_of_a_line(before, text[at..end])
   texts_join(start, text[..at], text[at..end])
 }
+
+internal proof fn lone_cr_gives_a_refusal(text: [u8], at: Int, gap: F16, sizes: [(Text, Int)]?) {
+  require 0 <= at < text.size, text[at] == '\r', at + 1 == text.size or text[at + 1] != '\n'
+  claim reading_of(text, gap, sizes).refusal is not none
+
+  lone_cr_is_held(first_reading(gap, sizes), text, at)
+}
+
+// A CR with no LF after it stays in the unfinished line, until that line is refused.
+proof fn lone_cr_is_held(start: Reading, text: [u8], at: Int) {
+  require 0 <= at < text.size, text[at] == '\r', at + 1 == text.size or text[at + 1] != '\n'
+
+  spec after = with_text(start, text)
+  claim after.refusal is not none
+    or after.unfinished.get(after.unfinished.size - (text.size - at)) == '\r'
+
+  decreases text.size
+
+  if at + 1 < text.size { lone_cr_is_held(start, text[..text.size - 1], at) }
+}
