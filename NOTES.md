@@ -21,6 +21,7 @@ None.
 10. No text crashes the bedGraph reader, and a refusal gives no partial track.
 11. A range's median is what I'd get by listing its bases, leaving out the NaNs, and taking the middle
     in order of size.
+12. bedGraph text that has a CR with no LF after it is always refused.
 
 ## Other rules
 - The maximum of 0 and -0 is 0, but 0 isn't above a threshold of -0. Nothing is above a NaN.
@@ -42,11 +43,11 @@ None.
 Reading bedGraph:
 - A line has a name, a start, an end and a value, with one or more tabs or spaces between them. Those
   before the first field or after the last are ignored.
-- A line ends in LF or CRLF, which the last may lack. A CR with no LF after it isn't a line end.
+- A line ends in LF or CRLF, which the last may lack. A CR with no LF after it isn't a line end, and
+  makes its line malformed, even one that would be skipped.
 - A line is skipped if it has no fields, or its first begins with `#` or is exactly `track` or
-  `browser`. The rest of it can be any bytes.
-- A name is UTF-8, and one that holds a CR is malformed. A byte order mark is part of the first field,
-  like any character.
+  `browser`. The rest of it can be any bytes but CR.
+- A name is UTF-8. A byte order mark is part of the first field, like any character.
 - Start and end are decimal digits, start is less than end, and end is at most 2^63 - 1.
 - A value is a decimal number with an optional sign, point and exponent, such as `.5` or `+5.E-1`, or
   `nan`, `-nan`, `inf` or `-inf` in any case. `+inf` and `infinity` are malformed.

@@ -170,6 +170,7 @@ rely on what Stet's own libraries claim.
 - `from_bedgraph` gives the track that the plain reader in plain_bedgraph.stet does, or refuses the same
   line for the same reason.
 - Splitting the text into pieces doesn't change the track or the refusal.
+- Text that has a CR with no LF after it is always refused.
 - `from_bedgraph` ends. No text makes reading panic, whole or in pieces, unless the stack runs out.
 - `to_bedgraph` gives one line for each run that isn't left out, in order. It refuses a track exactly
   when a name is empty, holds a space, tab, CR or LF, or would make its line be skipped.

@@ -33,6 +33,9 @@ pub fn parse(line: [u8]) -> Entry? fails LineFault {
     :interval(interval) => succeeds and result is some(entry) and entry.interval() == interval
   }
 
+  // This comes before skipping, since text whose lines end in CR alone is all one line.
+  if line.has('\r') { fail :malformed }
+
   (name_field, after_name) = cut_field(line)
   if is_skipped(name_field) { return none }
   (start_field, after_start) = cut_field(after_name)
@@ -40,8 +43,6 @@ pub fn parse(line: [u8]) -> Entry? fails LineFault {
   (value_field, after_value) = cut_field(after_end)
   if not cut_field(after_value).0.is_empty() { fail :malformed }
 
-  // A stray CR would start a second chromosome that looks like the first.
-  if name_field.has('\r') { fail :malformed }
   name = name_field.utf8() else fail :malformed
   from = start_field.parse_digits(10) else fail :malformed
   to = end_field.parse_digits(10) else fail :malformed
