@@ -1,4 +1,4 @@
-import ./samples { depth }
+import ./samples { depth, mark }
 
 test "fields are separated by any number of tabs and spaces" {
   line = each("chr1 2 5 10", "chr1\t2\t5\t10", "chr1 \t 2  5\t\t10", " \tchr1 002 05 10\t ")
@@ -11,7 +11,7 @@ test "blank lines, comments and headers are skipped" {
 }
 
 test "any other first field is a name" {
-  name = each("track1", "Track", "browsers", "c#", "\u{e9}", "a\u{b}\u{c}\u{a0}b", "\u{feff}c")
+  name = each("track1", "Track", "browsers", "c#", "\u{e9}", "a\u{b}\u{c}\u{a0}b", "c{mark}")
   expect parse("{name} 0 5 1")?.name == name
 }
 
@@ -29,6 +29,11 @@ test "a line needs four fields, and a range that isn't empty" {
 test "a name is malformed if it isn't UTF-8 or holds a CR" {
   expect parse(concat([[0xc3], " 0 5 1"])) fails :malformed
   expect parse(each("\rc 0 5 1", "c\r 0 5 1")) fails :malformed
+}
+
+test "a line is malformed if its first field begins with a byte order mark" {
+  rest = each("", " 0 5 1", "c 0 5 1", "c 0 5 65520", "# x", "track")
+  expect parse("{each("", " ")}{mark}{rest}") fails :malformed
 }
 
 test "a value is only too large if the rest of its line is well formed" {

@@ -12,6 +12,9 @@ pub const minus_infinity = F16.from_bits(0xfc00)
 pub const nan = F16.from_bits(0x7e00)
 pub const other_nan = F16.from_bits(0xfc01)
 
+// A byte order mark.
+pub const mark = "\u{feff}"
+
 // Returns a chromosome that has these runs, each a value and a length.
 pub fn chromosome_of(runs: [(F16, Int)]) -> Chromosome {
   var chromosome = Chromosome.new()

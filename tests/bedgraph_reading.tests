@@ -1,6 +1,6 @@
 import half { F16 }
 import ../coverage { BadLine, BadSizes, Track }
-import ../samples { chromosome_of, depth, nan, other_nan, zero }
+import ../samples { chromosome_of, depth, mark, nan, other_nan, zero }
 
 const text_a = "track type=bedGraph\nchr1 2 5 10\nchr2 0 1 7\nchr1 5 6 10.0\nchr1 8 9 30"
 
@@ -168,6 +168,24 @@ test "a CR with no LF after it is malformed, even in a line that would be skippe
   expect read(text, sizes) fails BadLine { line: 1, reason: :malformed }
   expect read("chr1 0 5 10\n# note\rchr1 5 9 30\n") fails BadLine { line: 2, reason: :malformed }
   expect (try read(text.replace("\r", "\r\n"), sizes).get("chr1")).median(0, 9) == 10.0
+}
+
+test "a byte order mark at the very start is ignored" {
+  header = each("", "track type=bedGraph\n", "# x\n")
+  track = read("{mark}{header}chr1 0 5 10\nchr1 5 9 30\n", with_or_without([("chr1", 9)]))
+  expect track.chromosomes.keys() == ["chr1"]
+  expect track.get("chr1") == chromosome_of([(depth(10.0), 5), (depth(30.0), 4)])
+}
+
+test "a byte order mark adds no line and no chromosome" {
+  expect read(mark) == Track {}
+  expect read("{mark}c 0 5 1\nc 4 6 1\n") fails BadLine { line: 2, reason: :out_of_order }
+}
+
+test "any other byte order mark that begins a first field is malformed" {
+  joined = "chr1 0 5 10\n{mark}chr2 0 5 10\nchr2 5 9 30\n"
+  expect read(joined) fails BadLine { line: 2, reason: :malformed }
+  expect read("{each(mark, " ")}{mark}chr1 0 5 10\n") fails BadLine { line: 1, reason: :malformed }
 }
 
 test "a line may be far longer than a piece" {

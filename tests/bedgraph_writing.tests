@@ -1,6 +1,6 @@
 import half { F16 }
 import ../coverage { BadName, Track }
-import ../samples { chromosome_of, depth, minus_zero, nan, other_nan, zero }
+import ../samples { chromosome_of, depth, mark, minus_zero, nan, other_nan, zero }
 
 // In these rows, each space stands for a tab.
 fn text_of(rows: [Str]) -> Text { rows.map(row => row.replace(" ", "\t") + "\n").join("") }
@@ -59,17 +59,18 @@ fn long_track() -> Track {
 }
 
 test "a name that couldn't be read back is refused, before anything is written" {
-  name = each("chr 2", "#2", "track", "browser", "", "a\tb", "a\r", "\na")
+  name = each("chr 2", "#2", "track", "browser", "", "a\tb", "a\r", "\na", "{mark}c")
   var track = long_track(), writes = 0
   track.get_or_add(name).append_run(zero, each(0, 1))
   _ = track.get_or_add("also bad")
   expect track.save_bedgraph(zero, _ => { writes += 1 }) fails BadName { name }
   expect writes == 0
   expect track.to_bedgraph() fails BadName { name }
+  expect Track.from_bytes(track.to_bytes()) == track
 }
 
 test "a name that only looks like a bad one is written, and reads back" {
-  name = each("track1", "Track", "c#", "a\u{b}\u{c}\u{a0}b", "\u{feff}c", "\u{0}")
+  name = each("track1", "Track", "c#", "a\u{b}\u{c}\u{a0}b", "c{mark}", "\u{0}")
   var track = Track {}
   track.get_or_add(name).append(zero)
   expect Track.from_bedgraph(track.to_bedgraph(), nan) == track
