@@ -67,7 +67,8 @@ spec fn with_line(reading: Reading, line: [u8]) -> Reading {
   opaque
 
   counted = Reading { ..reading, line_count: reading.line_count + 1 }
-  match lines.meaning_of(line) {
+  unmarked = if reading.line_count == 0 and lines.has_mark(line) { line[3..] } else { line }
+  match lines.meaning_of(unmarked) {
     :skipped => counted
     :refused(reason) => refused(counted, reason)
     :interval(interval) => with_interval(counted, interval)

@@ -18,7 +18,10 @@ pub spec fn meaning_of(line: [u8]) -> Meaning {
   if line.has('\r') { return :refused(:malformed) }
   fields = fields_of(line)
   if fields.size == 0 or starts_no_data(fields[0]) { return :skipped }
-  if fields.size != 4 or not is_utf8(fields[0]) { return :refused(:malformed) }
+  if fields.size != 4 or not is_utf8(fields[0]) or has_mark(fields[0]) {
+    return :refused(:malformed)
+  }
+
   from = fields[1].parse_digits(10) else return :refused(:malformed)
   to = fields[2].parse_digits(10) else return :refused(:malformed)
 
@@ -46,6 +49,11 @@ spec fn starts_no_data(field: [u8]) -> Bool {
   field.first() == '#' or field == "track".bytes or field == "browser".bytes
 }
 
+// Whether some bytes begin with a byte order mark.
+pub spec fn has_mark(bytes: [u8]) -> Bool {
+  bytes.size >= 3 and bytes[0] == 0xef and bytes[1] == 0xbb and bytes[2] == 0xbf
+}
+
 // The line that's written for an interval, without its ending.
 pub spec fn line_of(interval: Interval) -> [u8] {
   opaque
@@ -59,7 +67,9 @@ pub spec fn line_of(interval: Interval) -> [u8] {
     + decimals.spelling_of(interval.value)
 }
 
-pub spec fn is_good_name(name: [u8]) -> Bool { is_word(name) and not starts_no_data(name) }
+pub spec fn is_good_name(name: [u8]) -> Bool {
+  is_word(name) and not starts_no_data(name) and not has_mark(name)
+}
 
 pub spec fn is_word(bytes: [u8]) -> Bool {
   bytes.size > 0 and every byte in bytes { not is_blank(byte) and byte != '\r' and byte != '\n' }

@@ -5,7 +5,7 @@ import ./decimals
 import ./lines
 import ./model { repeated }
 import ./page { Bases }
-import ./track { Track }
+import ./track { BadLine, Track }
 
 // Each run starts where the one before it ended, and their lengths add up to the chromosome's.
 pub fn runs_cover_every_base(chromosome: Chromosome) -> Bool {
@@ -183,6 +183,21 @@ pub proof fn lone_cr_is_refused(text: [u8], at: Int, gap: F16, sizes: [(Text, In
   claim Track.from_bedgraph(text, gap, sizes) fails
 
   track.lone_cr_gives_a_refusal(text, at, gap, sizes)
+}
+
+// Putting a byte order mark before text that doesn't begin with one changes neither the track nor
+// the refusal.
+pub proof fn first_mark_is_ignored(text: [u8], marked: [u8], gap: F16, sizes: [(Text, Int)]?) {
+  require marked == "\u{feff}".bytes + text, not text.starts_with("\u{feff}")
+  claim if Track.from_bedgraph(text, gap, sizes) returns read {
+    Track.from_bedgraph(marked, gap, sizes).contents() == read.contents()
+  }
+
+  claim if Track.from_bedgraph(text, gap, sizes) fails BadLine(bad) {
+    Track.from_bedgraph(marked, gap, sizes) fails BadLine(same) and same == bad
+  }
+
+  track.mark_changes_no_reading(text, gap, sizes)
 }
 
 // Writes and parses every half float. That this returns true isn't proved, but a test runs it.

@@ -122,3 +122,29 @@ proof fn lone_cr_is_held(start: Reading, text: [u8], at: Int) {
 
   if at + 1 < text.size { lone_cr_is_held(start, text[..text.size - 1], at) }
 }
+
+internal proof fn mark_changes_no_reading(text: [u8], gap: F16, sizes: [(Text, Int)]?) {
+  require not lines.has_mark(text)
+  claim reading_of("\u{feff}".bytes + text, gap, sizes) == reading_of(text, gap, sizes)
+
+  start = first_reading(gap, sizes)
+  reads_part_of_a_line(start, "\u{feff}".bytes)
+  texts_join(start, "\u{feff}".bytes, text)
+  mark_is_held(start, text)
+}
+
+// A mark stays before the first line until that ends, and then leaves no trace.
+proof fn mark_is_held(start: Reading, text: [u8]) {
+  require start.line_count == 0, start.unfinished.size == 0, start.refusal is none
+  require not lines.has_mark(text)
+
+  spec plain = with_text(start, text)
+  spec marked = with_text(Reading { ..start, unfinished: "\u{feff}".bytes }, text)
+  claim marked == plain
+    or (plain == Reading { ..start, unfinished: text }
+      and marked == Reading { ..start, unfinished: "\u{feff}".bytes + text })
+
+  decreases text.size
+
+  if text.size > 0 { mark_is_held(start, text[..text.size - 1]) }
+}

@@ -2,7 +2,7 @@
 import half { F16 }
 import random
 import ../coverage { BadLine, LineFault, Track }
-import ../samples { Values, any_value, depth, sample }
+import ../samples { Values, any_value, depth, mark, sample }
 
 type Name = a | b | c
 type Chromosomes = List<(Name, Int, Values)> where it.size <= 3
@@ -126,7 +126,7 @@ test "reading in any pieces agrees with a plain list of bases" (seed: Int) {
   }
 }
 
-test "damaged text gives the same track or refusal, however it's split" (seed: Int) {
+test "damaged text gives the same track or refusal, however it's split or marked" (seed: Int) {
   var rng = random.new(seed)
   for _ in 0..20 {
     var text = text_of(some_rows(edit rng), edit rng)
@@ -143,5 +143,6 @@ test "damaged text gives the same track or refusal, however it's split" (seed: I
     }
 
     expect outcome_in_pieces(text, sizes, edit rng) == whole
+    expect outcome_in_pieces(concat([mark, text]), sizes, edit rng) == whole
   }
 }
