@@ -22,6 +22,8 @@ None.
 11. A range's median is what I'd get by listing its bases, leaving out the NaNs, and taking the middle
     in order of size.
 12. bedGraph text that has a CR with no LF after it is always refused.
+13. Putting a byte order mark before text that has none changes neither the track nor the refusal,
+    however the text is split into pieces.
 
 ## Other rules
 - The maximum of 0 and -0 is 0, but 0 isn't above a threshold of -0. Nothing is above a NaN.
@@ -47,7 +49,9 @@ Reading bedGraph:
   makes its line malformed, even one that would be skipped.
 - A line is skipped if it has no fields, or its first begins with `#` or is exactly `track` or
   `browser`. The rest of it can be any bytes but CR.
-- A name is UTF-8. A byte order mark is part of the first field, like any character.
+- One byte order mark at the very start of the text is ignored, whatever follows it. Otherwise, a line
+  whose first field begins with a mark is malformed.
+- A name is UTF-8, and may hold a mark after its first character.
 - Start and end are decimal digits, start is less than end, and end is at most 2^63 - 1.
 - A value is a decimal number with an optional sign, point and exponent, such as `.5` or `+5.E-1`, or
   `nan`, `-nan`, `inf` or `-inf` in any case. `+inf` and `infinity` are malformed.
@@ -68,9 +72,9 @@ Writing bedGraph:
 - Runs with exactly the gap value's bits are left out. If it's a NaN, every NaN is.
 - A value has the fewest decimal places that read back as the same bits, and no exponent. Of those
   it's the nearest, and a tie goes to the even last digit. The others are `-0`, `inf`, `-inf` and `nan`.
-- A track is refused before anything is written if a name is empty, holds a space, tab, CR or LF, or
-  would make its line be skipped. That's so even if the chromosome would have no lines. The refusal
-  names the first such chromosome.
+- A track is refused before anything is written if a name is empty, holds a space, tab, CR or LF,
+  begins with a byte order mark, or would make its line be skipped. That's so even if the chromosome
+  would have no lines. The refusal names the first such chromosome.
 
 In both directions, a failed read or write is passed on, and a long run or gap costs no time per base.
 In pieces, a whole genome's text is never held in memory.

@@ -90,6 +90,8 @@ io.save_with("out.bedgraph", write => track.save_bedgraph(gap, write))
   have a negative length fail with `BadSizes`.
 - **Writing fails with `BadName { name }`,** before anything is written, if a name couldn't be read
   back, as `chr 2`, `#2` and `track` couldn't.
+- **Lines end in LF or CRLF,** and a CR alone is malformed. A byte order mark is ignored at the very
+  start of the text, but is malformed at the start of a later line, as in files that were joined.
 - **Values are rounded to half floats,** so 2049 is read as 2048. One of 65,520 or more is refused.
 - **bedGraph has no checksum or end mark,** so text that's cut off or damaged may still be read.
 - In pieces, the reader holds one piece and one line, however long that is, and the writer holds about
@@ -171,9 +173,12 @@ rely on what Stet's own libraries claim.
   line for the same reason.
 - Splitting the text into pieces doesn't change the track or the refusal.
 - Text that has a CR with no LF after it is always refused.
+- Putting a byte order mark before text that doesn't begin with one changes neither the track, nor
+  which line is refused and why.
 - `from_bedgraph` ends. No text makes reading panic, whole or in pieces, unless the stack runs out.
 - `to_bedgraph` gives one line for each run that isn't left out, in order. It refuses a track exactly
-  when a name is empty, holds a space, tab, CR or LF, or would make its line be skipped.
+  when a name is empty, holds a space, tab, CR or LF, begins with a byte order mark, or would make its
+  line be skipped.
 - What `to_bedgraph` returns, `from_bedgraph` reads back with the track's sizes and the same gap value
   (any, if none was given). Every base has the same bits, except that a NaN may become another.
 

@@ -132,6 +132,7 @@ fn TextReader.add_piece(edit self, piece: [u8]) fails BadLine {
 }
 
 fn without_cr(line: [u8]) -> [u8] { line.strip_suffix("\r") else line }
+fn without_mark(line: [u8]) -> [u8] { line.strip_prefix(lines.byte_order_mark) else line }
 
 fn TextReader.add_line(edit self, line: [u8]) fails BadLine {
   spec next = with_line((old self).reading(), line)
@@ -143,8 +144,9 @@ fn TextReader.add_line(edit self, line: [u8]) fails BadLine {
   }
 
   @line_count = @line_count.checked_add(1) else panic("no text has 2^63 lines")
+  unmarked = if @line_count == 1 { without_mark(line) } else { line }
   {
-    if lines.parse(line) is some(entry) { @add_entry(entry) }
+    if lines.parse(unmarked) is some(entry) { @add_entry(entry) }
   } catch reason {
     fail BadLine { line: @line_count, reason }
   }

@@ -25,6 +25,9 @@ pub data Entry { name: Str, run: Run }
 
 const blanks = ascii_set(" \t")
 
+// Some Windows editors write this at the start of a file.
+pub const byte_order_mark = "\u{feff}"
+
 // Parses a line that has had its ending removed. Returns none if it's one to skip.
 pub fn parse(line: [u8]) -> Entry? fails LineFault {
   claim match meaning_of(line) {
@@ -43,6 +46,8 @@ pub fn parse(line: [u8]) -> Entry? fails LineFault {
   (value_field, after_value) = cut_field(after_end)
   if not cut_field(after_value).0.is_empty() { fail :malformed }
 
+  // A mark doesn't print, so it would start a second chromosome that looks like the first.
+  if name_field.starts_with(byte_order_mark) { fail :malformed }
   name = name_field.utf8() else fail :malformed
   from = start_field.parse_digits(10) else fail :malformed
   to = end_field.parse_digits(10) else fail :malformed
@@ -76,7 +81,9 @@ fn is_skipped(first_field: [u8]) -> Bool {
 pub fn is_readable(name: Str) -> Bool {
   claim result == is_good_name(name.bytes)
 
-  not is_skipped(name) and name.bytes.all(byte => byte is not ' ' | '\t' | '\r' | '\n')
+  not is_skipped(name)
+    and not name.starts_with(byte_order_mark)
+    and name.bytes.all(byte => byte is not ' ' | '\t' | '\r' | '\n')
 }
 
 // Appends a run's line, with its ending.
