@@ -6,7 +6,13 @@ import ./chromosome { Run }
 import ./decimals
 
 // Why a line was refused. One that has several faults gets the first of these.
-pub type LineFault = malformed | value_too_large | out_of_order | not_in_sizes | past_the_end
+pub type LineFault =
+  | malformed
+  | value_too_large
+  | out_of_order
+  | not_in_sizes
+  | past_the_end
+  | second_track
 
 pub LineFault is Shown {
   fn text(self) -> Text {
@@ -16,6 +22,7 @@ pub LineFault is Shown {
       :out_of_order => "it starts before the end of its chromosome's previous line"
       :not_in_sizes => "its chromosome isn't in the sizes"
       :past_the_end => "it goes past its chromosome's end"
+      :second_track => "it's a track line after data, so it may start a second track"
     }
   }
 }

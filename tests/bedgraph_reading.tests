@@ -188,6 +188,21 @@ test "any other byte order mark that begins a first field is malformed" {
   expect read("{each(mark, " ")}{mark}chr1 0 5 10\n") fails BadLine { line: 1, reason: :malformed }
 }
 
+test "a track line after any line of data is a second track, unless it's malformed" {
+  text = "track name=tumor\nchr1 0 5 10\ntrack name=normal\nchr1 5 9 30\n"
+  expect read(text, with_or_without([("chr1", 9)])) fails BadLine { line: 3, reason: :second_track }
+  expect read("chr1 0 5 0\ntrack{each("\n", "")}") fails BadLine { line: 2, reason: :second_track }
+  expect read("chr1 0 5 10\ntrack a\rb\n") fails BadLine { line: 2, reason: :malformed }
+}
+
+test "track lines before the data are skipped, and so are comments and browser lines anywhere" {
+  text = "track name=a\ntrack name=b\nchr1 0 5 10\n# x\nbrowser hide all\ntrack1 0 2 7\n"
+  track = read(text, with_or_without([("chr1", 5), ("track1", 2)]))
+  expect track.chromosomes.keys() == ["chr1", "track1"]
+  expect track.get("chr1") == chromosome_of([(depth(10.0), 5)])
+  expect track.get("track1") == chromosome_of([(depth(7.0), 2)])
+}
+
 test "a line may be far longer than a piece" {
   name = "c".repeat(200_000)
   track = in_pieces("{name}{" ".repeat(200_000)}0 5 1.{"0".repeat(200_000)}\n", 3, zero)
