@@ -38,7 +38,7 @@ pub const byte_order_mark = "\u{feff}"
 // Parses a line that has had its ending removed. Returns none if it's one to skip.
 pub fn parse(line: [u8]) -> Entry? fails LineFault {
   claim match meaning_of(line) {
-    :skipped => succeeds and result is none
+    :skipped | :track_line => succeeds and result is none
     :refused(reason) => fails reason
     :interval(interval) => succeeds and result is some(entry) and entry.interval() == interval
   }

@@ -11,6 +11,7 @@ internal spec data Reading {
   stored: List<Stored>,
   lengths: List<Int>?,
   line_count: Int = 0,
+  has_data: Bool = false,
   unfinished: List<u8> = [],
   refusal: Refusal? = none,
 }
@@ -70,8 +71,9 @@ spec fn with_line(reading: Reading, line: [u8]) -> Reading {
   unmarked = if reading.line_count == 0 and lines.has_mark(line) { line[3..] } else { line }
   match lines.meaning_of(unmarked) {
     :skipped => counted
+    :track_line => if reading.has_data { refused(counted, :second_track) } else { counted }
     :refused(reason) => refused(counted, reason)
-    :interval(interval) => with_interval(counted, interval)
+    :interval(interval) => with_interval(Reading { ..counted, has_data: true }, interval)
   }
 }
 

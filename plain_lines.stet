@@ -3,7 +3,7 @@
 part of lines
 
 pub spec data Interval { name: List<u8>, from: Int, to: Int, value: F16 }
-pub spec type Meaning = skipped | refused(LineFault) | interval(Interval)
+pub spec type Meaning = skipped | track_line | refused(LineFault) | interval(Interval)
 
 pub spec fn Entry.interval(self) -> Interval {
   Interval { name: @name.bytes, from: @run.from, to: @run.to, value: @run.value }
@@ -17,6 +17,7 @@ pub spec fn meaning_of(line: [u8]) -> Meaning {
 
   if line.has('\r') { return :refused(:malformed) }
   fields = fields_of(line)
+  if fields.size > 0 and fields[0] == "track".bytes { return :track_line }
   if fields.size == 0 or starts_no_data(fields[0]) { return :skipped }
   if fields.size != 4 or not is_utf8(fields[0]) or has_mark(fields[0]) {
     return :refused(:malformed)

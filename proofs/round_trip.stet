@@ -128,6 +128,7 @@ proof fn line_reads_back(start: Reading, whole: [Stored], index: Int, interval: 
   claim with_text(start, line + ['\n']) == Reading {
     ..start,
     line_count: start.line_count + 1,
+    has_data: true,
     stored: start.stored.with_item_at(index, covered(start.stored[index].bases, read, start.gap)),
   }
 

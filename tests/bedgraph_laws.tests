@@ -126,6 +126,25 @@ test "reading in any pieces agrees with a plain list of bases" (seed: Int) {
   }
 }
 
+test "the lines on each side of a track line never end up in one track" (seed: Int) {
+  var rng = random.new(seed)
+  for _ in 0..20 {
+    (rows, sizes) = (some_rows(edit rng), some_sizes(edit rng))
+    if plain_outcome(rows, sizes) is :refused(_) { continue }
+
+    at = rng.below(rows.size + 1)
+    var text = text_of(rows[..at], edit rng)
+    text.extend(["\n", "\n# x\n", "\r\n\nbrowser hide all\n"][rng.below(3)])
+    line = text.count(byte => byte == '\n') + 1
+    text.extend(["track\n", "track name=b\r\n", " \ttrack\t0 5 1\n"][rng.below(3)])
+    text.extend(text_of(rows[at..], edit rng))
+
+    refusal: Outcome = :refused(BadLine { line, reason: :second_track })
+    expected = if at == 0 { plain_outcome(rows, sizes) } else { refusal }
+    expect outcome_in_pieces(text, sizes, edit rng) == expected
+  }
+}
+
 test "damaged text gives the same track or refusal, however it's split or marked" (seed: Int) {
   var rng = random.new(seed)
   for _ in 0..20 {
