@@ -47,8 +47,10 @@ Reading bedGraph:
   before the first field or after the last are ignored.
 - A line ends in LF or CRLF, which the last may lack. A CR with no LF after it isn't a line end, and
   makes its line malformed, even one that would be skipped.
-- A line is skipped if it has no fields, or its first begins with `#` or is exactly `track` or
-  `browser`. The rest of it can be any bytes but CR.
+- A line is skipped if it has no fields, or its first begins with `#` or is exactly `browser`. The
+  rest of it can be any bytes but CR.
+- So is a line whose first field is exactly `track`, if it comes before the data. After any line of
+  data, even one that has the gap value, it's refused as a second track.
 - One byte order mark at the very start of the text is ignored, whatever follows it. Otherwise, a line
   whose first field begins with a mark is malformed.
 - A name is UTF-8, and may hold a mark after its first character.
@@ -65,7 +67,8 @@ Reading bedGraph:
   those lengths.
 - Sizes that repeat a name or have a negative length are refused before any text is read.
 - A refusal gives the first bad line's number, counting every line from 1. A line with several faults
-  gets the first of: malformed, value too large, out of order, not in the sizes, past the end.
+  gets the first of: malformed, value too large, out of order, not in the sizes, past the end, second
+  track.
 
 Writing bedGraph:
 - Each run is one line, with single tabs and LF, in the track's order, with no header.

@@ -86,8 +86,10 @@ io.save_with("out.bedgraph", write => track.save_bedgraph(gap, write))
   lengths. Without it, each ends where its last line does, so a gap at its end is lost. A track's own
   sizes are `track.chromosomes.map((name, chromosome) => (name, chromosome.length))`.
 - **Reading fails with `BadLine { line, reason }`,** for the first bad line. The reason is `:malformed`,
-  `:value_too_large`, `:out_of_order`, `:not_in_sizes` or `:past_the_end`. Sizes that repeat a name or
-  have a negative length fail with `BadSizes`.
+  `:value_too_large`, `:out_of_order`, `:not_in_sizes`, `:past_the_end` or `:second_track`. Sizes that
+  repeat a name or have a negative length fail with `BadSizes`.
+- **A text holds one track.** A `track` line after any line of data is refused as `:second_track`, even
+  if it repeats the first. So if you join files of one sample, remove the later files' headers.
 - **Writing fails with `BadName { name }`,** before anything is written, if a name couldn't be read
   back, as `chr 2`, `#2` and `track` couldn't.
 - **Lines end in LF or CRLF,** and a CR alone is malformed. A byte order mark is ignored at the very

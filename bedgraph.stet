@@ -65,6 +65,7 @@ type TextReader {
   // If there are sizes, the length that each of those chromosomes has to reach.
   lengths: List<Bases>?,
   line_count: Int = 0,
+  has_data: Bool = false,
 
   // The text since the last LF.
   unfinished: List<u8> = [],
@@ -146,7 +147,16 @@ fn TextReader.add_line(edit self, line: [u8]) fails BadLine {
   @line_count = @line_count.checked_add(1) else panic("no text has 2^63 lines")
   unmarked = if @line_count == 1 { without_mark(line) } else { line }
   {
-    if lines.parse(unmarked) is some(entry) { @add_entry(entry) }
+    match lines.parse(unmarked) {
+      :skipped => {}
+
+      // The text can't show whether a later header starts another sample or repeats the first.
+      :track_line => if @has_data { fail LineFault.second_track }
+      :entry(entry) => {
+        @has_data = true
+        @add_entry(entry)
+      }
+    }
   } catch reason {
     fail BadLine { line: @line_count, reason }
   }

@@ -27,7 +27,10 @@ pub LineFault is Shown {
   }
 }
 
-// What a line says: that some bases of a chromosome have a value.
+// A `track` line is the header that starts a track.
+pub type Line = skipped | track_line | entry(Entry)
+
+// What a line of data says: that some bases of a chromosome have a value.
 pub data Entry { name: Str, run: Run }
 
 const blanks = ascii_set(" \t")
@@ -35,19 +38,21 @@ const blanks = ascii_set(" \t")
 // Some Windows editors write this at the start of a file.
 pub const byte_order_mark = "\u{feff}"
 
-// Parses a line that has had its ending removed. Returns none if it's one to skip.
-pub fn parse(line: [u8]) -> Entry? fails LineFault {
+// Parses a line that has had its ending removed.
+pub fn parse(line: [u8]) -> Line fails LineFault {
   claim match meaning_of(line) {
-    :skipped | :track_line => succeeds and result is none
+    :skipped => succeeds and result is :skipped
+    :track_line => succeeds and result is :track_line
     :refused(reason) => fails reason
-    :interval(interval) => succeeds and result is some(entry) and entry.interval() == interval
+    :interval(interval) => succeeds and result is :entry(entry) and entry.interval() == interval
   }
 
   // This comes before skipping, since text whose lines end in CR alone is all one line.
   if line.has('\r') { fail :malformed }
 
   (name_field, after_name) = cut_field(line)
-  if is_skipped(name_field) { return none }
+  if name_field == "track".bytes { return :track_line }
+  if is_skipped(name_field) { return :skipped }
   (start_field, after_start) = cut_field(after_name)
   (end_field, after_end) = cut_field(after_start)
   (value_field, after_value) = cut_field(after_end)
@@ -63,7 +68,7 @@ pub fn parse(line: [u8]) -> Entry? fails LineFault {
     fail if error is :too_large { LineFault.value_too_large } else { LineFault.malformed }
   }
 
-  Entry { name, run: Run { from, to, value } }
+  :entry(Entry { name, run: Run { from, to, value } })
 }
 
 // Returns the first field, which is empty if there are none, and what comes after it.
@@ -78,10 +83,7 @@ inline fn cut_field(text: [u8]) -> ([u8], [u8]) {
 }
 
 fn is_skipped(first_field: [u8]) -> Bool {
-  first_field.is_empty()
-    or first_field[0] == '#'
-    or first_field == "track".bytes
-    or first_field == "browser".bytes
+  first_field.is_empty() or first_field[0] == '#' or first_field == "browser".bytes
 }
 
 // Whether `parse` would give this name back from a line that began with it.
@@ -89,6 +91,7 @@ pub fn is_readable(name: Str) -> Bool {
   claim result == is_good_name(name.bytes)
 
   not is_skipped(name)
+    and name != "track"
     and not name.starts_with(byte_order_mark)
     and name.bytes.all(byte => byte is not ' ' | '\t' | '\r' | '\n')
 }

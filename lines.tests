@@ -2,21 +2,26 @@ import ./samples { depth, mark }
 
 test "fields are separated by any number of tabs and spaces" {
   line = each("chr1 2 5 10", "chr1\t2\t5\t10", "chr1 \t 2  5\t\t10", " \tchr1 002 05 10\t ")
-  expect parse(line) == Entry { name: "chr1", run: Run { from: 2, to: 5, value: depth(10.0) } }
+  expect parse(line)
+    == :entry(Entry { name: "chr1", run: Run { from: 2, to: 5, value: depth(10.0) } })
 }
 
-test "blank lines, comments and headers are skipped" {
-  expect parse(each("", " \t", "#", " #c 0 5 1", "track", "track\ta=b", " browser 0 5 1")) is none
-  expect parse(['#', ' ', 0xff]) is none
+test "blank lines, comments and browser lines are skipped" {
+  expect parse(each("", " \t", "#", " #c 0 5 1", " browser 0 5 1")) is :skipped
+  expect parse(['#', ' ', 0xff]) is :skipped
+}
+
+test "a track line is known by its first field" {
+  expect parse(each("track", "track\ta=b", " track 0 5 1")) is :track_line
 }
 
 test "any other first field is a name" {
   name = each("track1", "Track", "browsers", "c#", "\u{e9}", "a\u{b}\u{c}\u{a0}b", "c{mark}")
-  expect parse("{name} 0 5 1")?.name == name
+  expect parse("{name} 0 5 1") is :entry(entry) and entry.name == name
 }
 
 test "an end can be as large as 2^63 - 1" {
-  expect parse("c 0 9223372036854775807 1")?.run.to == Int.max_value()
+  expect parse("c 0 9223372036854775807 1") is :entry(entry) and entry.run.to == Int.max_value()
   expect parse("c 0 9223372036854775808 1") fails :malformed
 }
 

@@ -51,6 +51,7 @@ spec fn TextReader.reading(self) -> Reading {
       none
     },
     line_count: @line_count,
+    has_data: @has_data,
     unfinished: @unfinished,
   }
 }
