@@ -9,13 +9,14 @@ BadLine is Shown {
 }
 
 // Why sizes were refused, with the name of the first chromosome that's at fault.
-pub type BadSizes = repeated_name(Text) | negative_length(Text)
+pub type BadSizes = repeated_name(Text) | negative_length(Text) | bad_name(Text)
 
 BadSizes is Shown {
   fn text(self) -> Text {
     match self {
       :repeated_name(name) => "the sizes have \"{name}\" twice"
       :negative_length(name) => "the sizes give \"{name}\" a negative length"
+      :bad_name(name) => "the sizes have \"{name}\", a name that bedGraph can't hold"
     }
   }
 }

@@ -74,10 +74,10 @@ test "sizes give the chromosomes, their order and their lengths" {
   expect chr1.length == 10 and chr1.mean(0, 10) == 7.0
 }
 
-test "sizes may have any length, and a name that no line could" {
-  track = Track.from_bedgraph("", nan, [("chr 1", 0), ("", Int.max_value())])
-  expect track.get("chr 1")?.length == 0
-  expect track.get("") == chromosome_of([(nan, Int.max_value())])
+test "sizes may have any length" {
+  track = Track.from_bedgraph("", nan, [("chr1", 0), ("chr2", Int.max_value())])
+  expect track.get("chr1")?.length == 0
+  expect track.get("chr2") == chromosome_of([(nan, Int.max_value())])
 }
 
 test "a line has to fit the sizes" {
@@ -127,6 +127,7 @@ test "a refusal says in words what's wrong" {
   expect "{BadLine { line: 4, reason: :malformed }}"
     == "line 4 of the bedGraph is refused, since it's malformed"
   expect "{BadSizes.repeated_name("a")}" == `the sizes have "a" twice`
+  expect "{BadSizes.bad_name("#1")}" == `the sizes have "#1", a name that bedGraph can't hold`
 }
 
 fn in_pieces(text: [u8], size: Int, gap: F16) -> Track {
@@ -203,6 +204,17 @@ test "track lines before the data are skipped, and so are comments and browser l
   expect track.get("track1") == chromosome_of([(depth(7.0), 2)])
 }
 
+test "sizes are refused if they have a name that writing refuses" {
+  expect read("#1 0 10 30\n", [("#1", 10)]) fails BadSizes.bad_name("#1")
+  name = each("track", "browser", "chr 2", "{mark}c", "")
+  expect read("", [(name, 10)]) fails BadSizes.bad_name(name)
+}
+
+test "sizes are refused for the first entry at fault, and for its name before its length" {
+  expect read("", [("chr1", 5), ("#1", -1)]) fails BadSizes.bad_name("#1")
+  expect read("", [("chr1", -1), ("#1", 5)]) fails BadSizes.negative_length("chr1")
+}
+
 test "a line may be far longer than a piece" {
   name = "c".repeat(200_000)
   track = in_pieces("{name}{" ".repeat(200_000)}0 5 1.{"0".repeat(200_000)}\n", 3, zero)
@@ -232,6 +244,11 @@ test "nothing more is read after a refusal" {
     reads += 1
     none
   }) fails BadSizes.negative_length("c")
+
+  expect Track.load_bedgraph(zero, [("#1", 9)], () => {
+    reads += 1
+    none
+  }) fails BadSizes.bad_name("#1")
 
   expect reads == 2
 }
