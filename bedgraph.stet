@@ -42,6 +42,7 @@ pub fn Track.from_bedgraph(text: [u8], gap: F16, sizes: [(Text, Int)]? = none) -
   spec plain = reading_of(text, gap, sizes)
 
   claim (fails BadSizes(_)) == not are_good_sizes(sizes)
+  claim if fails BadSizes(bad) { first_fault(sizes) == bad }
   claim if succeeds { plain.refusal is none and plain.stored == result.contents() }
   claim if fails BadLine(bad) {
     plain.refusal == Refusal { line: bad.line, reason: bad.reason }
@@ -80,6 +81,7 @@ type TextReader {
 
 fn TextReader.new(gap: F16, sizes: [(Text, Int)]?) -> TextReader fails BadSizes {
   claim succeeds == are_good_sizes(sizes)
+  claim if fails bad { first_fault(sizes) == bad }
   claim if succeeds { result.reading() == first_reading(gap, sizes) }
 
   given = sizes else return TextReader { track: Track {}, gap, lengths: none }

@@ -18,9 +18,23 @@ internal spec data Reading {
 
 internal spec fn are_good_sizes(sizes: [(Text, Int)]?) -> Bool {
   given = sizes else return true
-  every index in 0..given.size {
-    given[index].1 >= 0 and every earlier in 0..index { given[earlier].0 != given[index].0 }
-  }
+  every index in 0..given.size { fault_at(given, index) is none }
+}
+
+// The fault of the first entry that has one.
+spec fn first_fault(sizes: [(Text, Int)]?) -> BadSizes? {
+  given = try sizes
+  fault_at(given, try range_list(0, given.size).find_where(at => fault_at(given, at) is not none))
+}
+
+spec fn fault_at(sizes: [(Text, Int)], index: Int) -> BadSizes? {
+  require 0 <= index < sizes.size
+
+  (name, length) = sizes[index]
+  if not lines.is_good_name(name.bytes) { return :bad_name(name) }
+  if any earlier in 0..index { sizes[earlier].0 == name } { return :repeated_name(name) }
+  if length < 0 { return :negative_length(name) }
+  none
 }
 
 // Reads a whole text. The result has a refusal, or else the track's names and bases.

@@ -5,7 +5,7 @@ import ./decimals
 import ./lines
 import ./model { repeated }
 import ./page { Bases }
-import ./track { BadLine, Track }
+import ./track { BadLine, BadSizes, Track }
 
 // Each run starts where the one before it ended, and their lengths add up to the chromosome's.
 pub fn runs_cover_every_base(chromosome: Chromosome) -> Bool {
@@ -195,6 +195,10 @@ pub proof fn first_mark_is_ignored(text: [u8], marked: [u8], gap: F16, sizes: [(
 
   claim if Track.from_bedgraph(text, gap, sizes) fails BadLine(bad) {
     Track.from_bedgraph(marked, gap, sizes) fails BadLine(same) and same == bad
+  }
+
+  claim if Track.from_bedgraph(text, gap, sizes) fails BadSizes(bad) {
+    Track.from_bedgraph(marked, gap, sizes) fails BadSizes(same) and same == bad
   }
 
   track.mark_changes_no_reading(text, gap, sizes)

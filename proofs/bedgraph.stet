@@ -12,6 +12,7 @@ fn load_bedgraph_in_pieces(
   spec plain = reading_of(text, gap, sizes)
 
   claim (fails BadSizes(_)) == not are_good_sizes(sizes)
+  claim if fails BadSizes(bad) { first_fault(sizes) == bad }
   claim if succeeds { plain.refusal is none and plain.stored == result.contents() }
   claim if fails BadLine(bad) {
     plain.refusal == Refusal { line: bad.line, reason: bad.reason }

@@ -1,7 +1,7 @@
 // Tries the rules that must always hold of bedGraph, on generated tracks and text.
 import half { F16 }
 import random
-import ../coverage { BadLine, LineFault, Track }
+import ../coverage { BadLine, BadSizes, LineFault, Track }
 import ../samples { Values, any_value, depth, mark, sample }
 
 type Name = a | b | c
@@ -37,6 +37,22 @@ test "a written track reads back with its sizes and its gap value" (
   sizes: List<(Text, Int)> = track.chromosomes.map((name, chromosome) => (name, chromosome.length))
   for text in [track.to_bedgraph(), track.to_bedgraph(gap)] {
     expect numbers_of(Track.from_bedgraph(text, gap, sizes)) == numbers_of(track)
+  }
+}
+
+test "sizes accept just the names that are written, and each gets its line's bases" (seed: Int) {
+  var rng = random.new(seed)
+  parts = ["c", "1", "#", "track", "browser", " ", "\t", "\r", "\n", mark, "\u{a0}"]
+  for _ in 0..20 {
+    name = List.filled_by(rng.below(3), _ => parts[rng.below(parts.size)]).join("")
+    var track = Track {}
+    track.get_or_add(name).append_run(depth(30.0), 10)
+    text = "{name} 0 10 30\n"
+    if track.to_bedgraph() succeeds {
+      expect Track.from_bedgraph(text, depth(9.0), [(name, 10)]) == track
+    } else {
+      expect Track.from_bedgraph(text, depth(9.0), [(name, 10)]) fails BadSizes.bad_name(name)
+    }
   }
 }
 
