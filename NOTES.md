@@ -65,7 +65,8 @@ Reading bedGraph:
 - Without sizes, chromosomes come in order of first appearance, and each ends where its last line
   does. With sizes, even an empty list, the track has exactly those chromosomes, in that order and of
   those lengths.
-- Sizes that repeat a name or have a negative length are refused before any text is read.
+- Sizes are refused before any text is read if they have a name that writing refuses, repeat a name or
+  have a negative length. The refusal is for the first entry at fault, and the first of those faults.
 - A refusal gives the first bad line's number, counting every line from 1. A line with several faults
   gets the first of: malformed, value too large, out of order, not in the sizes, past the end, second
   track.

@@ -86,8 +86,9 @@ io.save_with("out.bedgraph", write => track.save_bedgraph(gap, write))
   lengths. Without it, each ends where its last line does, so a gap at its end is lost. A track's own
   sizes are `track.chromosomes.map((name, chromosome) => (name, chromosome.length))`.
 - **Reading fails with `BadLine { line, reason }`,** for the first bad line. The reason is `:malformed`,
-  `:value_too_large`, `:out_of_order`, `:not_in_sizes`, `:past_the_end` or `:second_track`. Sizes that
-  repeat a name or have a negative length fail with `BadSizes`.
+  `:value_too_large`, `:out_of_order`, `:not_in_sizes`, `:past_the_end` or `:second_track`.
+- **Sizes fail with `BadSizes`,** before any text is read, for the first entry at fault. It's
+  `:bad_name(name)` for a name that writing refuses, `:repeated_name(name)` or `:negative_length(name)`.
 - **A text holds one track.** A `track` line after any line of data is refused as `:second_track`, even
   if it repeats the first. So if you join files of one sample, remove the later files' headers.
 - **Writing fails with `BadName { name }`,** before anything is written, if a name couldn't be read
@@ -173,10 +174,12 @@ rely on what Stet's own libraries claim.
 **bedGraph,** apart from how a value is read and written, which is only tested
 - `from_bedgraph` gives the track that the plain reader in plain_bedgraph.stet does, or refuses the same
   line for the same reason.
+- Sizes are refused exactly when they have a name that `to_bedgraph` refuses, repeat a name or have a
+  negative length. The refusal names the first entry at fault, with the first of those faults.
 - Splitting the text into pieces doesn't change the track or the refusal.
 - Text that has a CR with no LF after it is always refused.
-- Putting a byte order mark before text that doesn't begin with one changes neither the track, nor
-  which line is refused and why.
+- Putting a byte order mark before text that doesn't begin with one changes neither the track nor the
+  refusal.
 - `from_bedgraph` ends. No text makes reading panic, whole or in pieces, unless the stack runs out.
 - `to_bedgraph` gives one line for each run that isn't left out, in order. It refuses a track exactly
   when a name is empty, holds a space, tab, CR or LF, begins with a byte order mark, or would make its
@@ -197,8 +200,8 @@ rely on what Stet's own libraries claim.
   on, and that `save_bedgraph` writes small pieces, and nothing for a refused track.
 - **Time.** Tests check that a long run costs `median` and bedGraph no time per base. The other speeds
   above are only measured.
-- **A refusal's details:** which name a `BadName` or `BadSizes` gives, and a `BadFile`'s reason and
-  offset, apart from `not_a_track`.
+- **A refusal's details:** which name a `BadName` gives, and a `BadFile`'s reason and offset, apart
+  from `not_a_track`.
 - **Other damage to a binary file:** a changed size, several changed bytes, and records that were lost,
   repeated or swapped. Catching these can't be proved, since CRC-32C misses about one such change in 4
   billion, and doesn't stop a forgery.

@@ -86,7 +86,11 @@ fn TextReader.new(gap: F16, sizes: [(Text, Int)]?) -> TextReader fails BadSizes 
 
   given = sizes else return TextReader { track: Track {}, gap, lengths: none }
   var track = Track {}, lengths = List<Bases>()
-  for (name, length) in given {
+  for index, (name, length) in given {
+    invariant every earlier in 0..index { fault_at(given, earlier) is none }
+
+    prove if fault_at(given, index) is not none { first_fault(sizes) == fault_at(given, index) }
+    if not lines.is_readable(name) { fail :bad_name(name) }
     if track.chromosomes.has(name) { fail :repeated_name(name) }
     if length < 0 { fail :negative_length(name) }
     track.chromosomes[name] = Chromosome.new()
