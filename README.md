@@ -78,13 +78,17 @@ gap = F16.from_f32(0.0)
 var reader = io.reader("in.bedgraph")
 track = Track.load_bedgraph(gap, [("chr1", 248_956_422), ("chrM", 16_569)], () => reader.next())
 io.save_with("out.bedgraph", write => track.save_bedgraph(gap, write))
+
+// These are the track's own sizes. With them, it reads back whole.
+sizes = track.chromosomes.map((name, chromosome) => (name, chromosome.length))
+var written = io.reader("out.bedgraph")
+Console.print("{Track.load_bedgraph(gap, sizes, () => written.next()) == track}")  // true
 ```
 
 - **Bases that no line covers get the `gap` value.** Use 0 for depth, or a NaN for no data. When
   writing, runs of `gap` are left out, or none are if you don't pass it.
 - **`sizes` is optional.** With it, the track has exactly those chromosomes, in that order and of those
-  lengths. Without it, each ends where its last line does, so a gap at its end is lost. A track's own
-  sizes are `track.chromosomes.map((name, chromosome) => (name, chromosome.length))`.
+  lengths. Without it, each ends where its last line does, so a gap at its end is lost.
 - **Reading fails with `BadLine { line, reason }`,** for the first bad line. The reason is `:malformed`,
   `:value_too_large`, `:out_of_order`, `:not_in_sizes`, `:past_the_end` or `:second_track`.
 - **Sizes fail with `BadSizes`,** before any text is read, for the first entry at fault. It's

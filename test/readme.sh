@@ -1,12 +1,30 @@
 #!/bin/sh
-# Runs the README's way to get a track's own sizes, in a program that imports the package.
+# Runs the README's code, in programs that import the package.
 set -e
 mkdir -p tmp
-folder=$(mktemp -d tmp/readme_XXXXXX)
+readme=$(pwd)/README.md
+folder=$(mktemp -d "$(pwd)/tmp/readme_XXXXXX")
 trap 'rm -r "$folder"' EXIT
+cd "$folder"
 
-own_sizes=$(sed -n 's/.*sizes are `\([^`]*\)`.*/\1/p' README.md)
-cat > "$folder/sizes.stet" <<END
+# Each block has to print what the comments on its `Console.print` lines say.
+printf 'chr1 0 5 10\n' > in.bedgraph
+awk '/^```$/ { file = "" } file { print > file } /^```stet$/ { file = "block" ++count }' "$readme"
+for block in block*; do
+  if grep -q '^fn main' "$block"; then
+    sed 's|genomics/coverage|coverage|' "$block"
+  else
+    printf 'import coverage { Track }\nimport half { F16 }\nimport io\n\nfn main() {\n'
+    sed 's/^./  &/' "$block"
+    echo '}'
+  fi > example.stet
+  stet run example.stet > printed
+  sed -n 's|.*Console.print(.*  // ||p' "$block" | diff - printed
+done
+
+# A track's own sizes work whether they're kept or passed straight in.
+own_sizes=$(sed -n 's/^sizes = //p' "$readme")
+cat > sizes.stet <<END
 import coverage { Track }
 import half { F16 }
 
@@ -24,4 +42,4 @@ fn main() {
   if Track.from_bedgraph(text, gap, $own_sizes) != track { panic("the sizes give another track") }
 }
 END
-stet run "$folder/sizes.stet"
+stet run sizes.stet
