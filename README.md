@@ -80,7 +80,7 @@ track = Track.load_bedgraph(gap, [("chr1", 248_956_422), ("chrM", 16_569)], () =
 io.save_with("out.bedgraph", write => track.save_bedgraph(gap, write))
 
 // These are the track's own sizes. With them, it reads back whole.
-sizes = track.chromosomes.map((name, chromosome) => (name, chromosome.length))
+sizes = track.chromosomes.map((name, chromosome) => (name, Int(chromosome.length)))
 var written = io.reader("out.bedgraph")
 Console.print("{Track.load_bedgraph(gap, sizes, () => written.next()) == track}")  // true
 ```

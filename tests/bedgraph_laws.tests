@@ -34,7 +34,7 @@ test "a written track reads back with its sizes and its gap value" (
   }
 
   gap = any_value(edit rng, gap_values, 0)
-  sizes: List<(Text, Int)> = track.chromosomes.map((name, chromosome) => (name, chromosome.length))
+  sizes = track.chromosomes.map((name, chromosome) => (name, Int(chromosome.length)))
   for text in [track.to_bedgraph(), track.to_bedgraph(gap)] {
     expect numbers_of(Track.from_bedgraph(text, gap, sizes)) == numbers_of(track)
   }
