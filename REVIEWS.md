@@ -1,5 +1,9 @@
 # Reviews
 
+Five of the items for the owner below have since been fixed: the byte order mark, lines that end in CR
+alone, two tracks in one text, sizes that name a skipped chromosome, and the README's expression for a
+track's own sizes.
+
 ## 2027-01-07, at bbbb41f
 
 **No bug found.** This looked where the review below didn't, from a separate program that imports the

@@ -8,7 +8,8 @@ BadLine is Shown {
   fn text(self) -> Text { "line {@line} of the bedGraph is refused, since {@reason}" }
 }
 
-// Why sizes were refused, with the name of the first chromosome that's at fault.
+// Why sizes were refused, with the name of the first chromosome that's at fault. A bad name is one
+// that writing refuses, and comes before that entry's other faults.
 pub type BadSizes = repeated_name(Text) | negative_length(Text) | bad_name(Text)
 
 BadSizes is Shown {
