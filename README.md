@@ -58,8 +58,8 @@ inside the chromosome fails with `BadRange`.
 - **A NaN is a base with no data.** Queries leave it out, so `mean`, `median` and `maximum` return
   none for a range that's empty or all NaN.
 - **Half floats are coarse.** `F16.from_f32` keeps whole depths exact up to 2,048, rounds larger ones,
-  and turns 65,520 or more into infinity. A range that has an infinity has an infinite mean. A
-  threshold is a half float too, so one of 2,051 is 2,052.
+  and turns 65,520 or more into infinity. A range that has an infinity has an infinite mean, or a
+  mean of NaN if it has both. A threshold is a half float too, so one of 2,051 is 2,052.
 - **`load` reads until `next_piece` returns none.** An empty piece isn't the end, so if your source
   ends by reading 0 bytes, return none for that, or `load` will never finish.
 - **`cut_off` can also mean damage.** A record whose size was made too large looks the same.
@@ -102,7 +102,7 @@ Console.print("{Track.load_bedgraph(gap, sizes, () => written.next()) == track}"
 - **Values are rounded to half floats,** so 2049 is read as 2048. One of 65,520 or more is refused.
 - **bedGraph has no checksum or end mark,** so text that's cut off or damaged may still be read.
 - In pieces, the reader holds one piece and one line, however long that is, and the writer holds about
-  64 KB. NOTES.md has the exact rules of the text.
+  64 KB. NOTES.md has the rest of the text's rules.
 
 ## Size and speed
 

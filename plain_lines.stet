@@ -1,5 +1,5 @@
-// What a line of bedGraph means, written plainly from the rules in NOTES.md. None of this runs.
-// Values are left to decimals.stet, which is tested on every half float.
+// What a line of bedGraph means, written plainly from the rules in README.md and NOTES.md. None of
+// this runs. Values are left to decimals.stet, which is tested on every half float.
 part of lines
 
 pub spec data Interval { name: List<u8>, from: Int, to: Int, value: F16 }
