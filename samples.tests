@@ -2,6 +2,7 @@
 import half { F16 }
 import random
 import ./chromosome { Chromosome }
+import ./track { Track }
 
 pub fn depth(number: F32) -> F16 { F16.from_f32(number) }
 
@@ -37,6 +38,18 @@ pub fn sample(seed: Int, values: Values) -> Sample {
   }
 
   Sample { chromosome, bases }
+}
+
+// A name, a seed and a kind of values for each chromosome of a generated track.
+pub type Chromosomes<Name> = List<(Name, Int, Values)> where it.size <= 4
+
+pub fn sample_track<Name: Shown>(chromosomes: Chromosomes<Name>) -> Track {
+  var track = Track {}
+  for (name, seed, values) in chromosomes {
+    track.chromosomes["{name}"] = sample(seed, values).chromosome
+  }
+
+  track
 }
 
 // Values that drift with their position leave whole pages on one side of a threshold.

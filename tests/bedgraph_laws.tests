@@ -2,10 +2,11 @@
 import half { F16 }
 import random
 import ../coverage { BadLine, BadSizes, LineFault, Track }
-import ../samples { Values, any_value, depth, mark, sample }
+import ../samples { Chromosomes, Values, any_value, depth, mark, sample_track }
+import ./pieces { pieces_of }
 
+// Unlike generated text, these are names that bedGraph can hold.
 type Name = a | b | c
-type Chromosomes = List<(Name, Int, Values)> where it.size <= 3
 
 fn bases_of(track: Track) -> List<(Text, List<F16>)> {
   track.chromosomes.map((name, chromosome) => {
@@ -24,15 +25,12 @@ fn numbers_of(track: Track) -> List<(Text, List<F16?>)> {
 }
 
 test "a written track reads back with its sizes and its gap value" (
-  chromosomes: Chromosomes,
+  chromosomes: Chromosomes<Name>,
   gap_seed: Int,
   gap_values: Values,
 ) {
-  var track = Track {}, rng = random.new(gap_seed)
-  for (name, seed, values) in chromosomes {
-    track.chromosomes[name.name] = sample(seed, values).chromosome
-  }
-
+  var rng = random.new(gap_seed)
+  track = sample_track(chromosomes)
   gap = any_value(edit rng, gap_values, 0)
   sizes = track.chromosomes.map((name, chromosome) => (name, Int(chromosome.length)))
   for text in [track.to_bedgraph(), track.to_bedgraph(gap)] {
@@ -60,14 +58,10 @@ type Outcome = chromosomes(List<(Text, List<F16>)>) | refused(BadLine)
 
 // Reads text from pieces of random sizes, some of them empty.
 fn outcome_in_pieces(text: [u8], sizes: [(Text, Int)]?, edit rng: random.Rng) -> Outcome {
-  var given = 0
   longest = 1 + rng.below(30)
-  track = Track.load_bedgraph(depth(9.0), sizes, () => {
-    if given == text.size { return none }
-    piece = text[given..].first_items(rng.below(longest + 1))
-    given += piece.size
-    copy piece
-  }) catch BadLine(refusal) {
+  piece_sizes = List.filled_by(text.size, _ => rng.below(longest + 1)) + [longest]
+  var pieces = pieces_of(text, piece_sizes)
+  track = Track.load_bedgraph(depth(9.0), sizes, () => pieces.pop_front()) catch BadLine(refusal) {
     return :refused(refusal)
   }
 

@@ -1,6 +1,7 @@
 import half { F16 }
 import ../coverage { BadLine, BadSizes, Track }
 import ../samples { chromosome_of, depth, mark, nan, other_nan, zero }
+import ./pieces { Unplugged, next_until_unplugged, pieces_of }
 
 const text_a = "track type=bedGraph\nchr1 2 5 10\nchr2 0 1 7\nchr1 5 6 10.0\nchr1 8 9 30"
 
@@ -131,12 +132,7 @@ test "a refusal says in words what's wrong" {
 }
 
 fn in_pieces(text: [u8], size: Int, gap: F16) -> Track {
-  var pieces = Deque<List<u8>>()
-  for piece in text.chunks(size) {
-    pieces.push_back(copy piece)
-    pieces.push_back([])
-  }
-
+  var pieces = pieces_of(text, [size, 0])
   Track.load_bedgraph(gap, () => pieces.pop_front())
 }
 
@@ -157,8 +153,8 @@ test "a piece may end anywhere, even inside a character or a CRLF" {
 // Reads text all at once or a byte at a time. A test that calls this runs both ways.
 fn read(text: [u8], sizes: [(Text, Int)]? = none) -> Track {
   if each(true, false) { return Track.from_bedgraph(text, zero, sizes) }
-  var pieces = text.chunks(1)
-  Track.load_bedgraph(zero, sizes, () => pieces.next().map(piece => copy piece))
+  var pieces = pieces_of(text, [1])
+  Track.load_bedgraph(zero, sizes, () => pieces.pop_front())
 }
 
 fn with_or_without(sizes: List<(Text, Int)>) -> List<(Text, Int)>? { each(some(sizes), none) }
@@ -221,16 +217,9 @@ test "a line may be far longer than a piece" {
   expect track.get(name) == chromosome_of([(depth(1.0), 5)])
 }
 
-type Unplugged {}
-
 test "a failed read is passed on, even after the last byte" {
-  failing = each(0..=text_a.size)
-  var reads = 0
-  expect Track.load_bedgraph(zero, () => {
-    if reads == failing { fail Unplugged {} }
-    reads += 1
-    copy text_a.bytes[reads - 1..reads]
-  }) fails Unplugged {}
+  var pieces = pieces_of(text_a.bytes[..each(0..=text_a.size)], [1])
+  expect Track.load_bedgraph(zero, () => next_until_unplugged(edit pieces)) fails Unplugged {}
 }
 
 test "nothing more is read after a refusal" {

@@ -1,6 +1,7 @@
 import half { F16 }
 import ../coverage { BadName, Track }
 import ../samples { chromosome_of, depth, mark, minus_zero, nan, other_nan, zero }
+import ./pieces { DiskFull }
 
 // In these rows, each space stands for a tab.
 fn text_of(rows: [Str]) -> Text { rows.map(row => row.replace(" ", "\t") + "\n").join("") }
@@ -83,8 +84,6 @@ test "the pieces are small, and make up the whole text" {
   expect pieces.join([]).into_text()
     == text_of(List.filled_by(12_000, i => "chr1 {i} {i + 1} {i % 3}").map(row => row[..]))
 }
-
-type DiskFull {}
 
 test "a failed write is passed on, and nothing more is written" {
   failing = each(1..=4)

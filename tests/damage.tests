@@ -2,7 +2,7 @@
 import half { F16 }
 import random
 import ../coverage { Track }
-import ../samples { Values, chromosome_of, sample }
+import ../samples { Chromosomes, chromosome_of, sample_track }
 
 // The first chromosome fills two records of runs and starts a third. Those two have the same body,
 // so only their checksums tell them apart.
@@ -86,17 +86,10 @@ test "a file that has lost, repeated or swapped any records is refused" {
   }
 }
 
-type Chromosomes = List<(Text, Int, Values)> where it.size <= 3
-
 // The proofs leave out a changed size, and damage to more than one byte.
-test "any saved track is refused once it's damaged" (chromosomes: Chromosomes, seed: Int) {
-  var track = Track {}, rng = random.new(seed)
-  for (name, own_seed, values) in chromosomes {
-    track.chromosomes[name] = sample(own_seed, values).chromosome
-  }
-
-  file = track.to_bytes()
-
+test "any saved track is refused once it's damaged" (chromosomes: Chromosomes<Text>, seed: Int) {
+  var rng = random.new(seed)
+  file = sample_track(chromosomes).to_bytes()
   for (start, _) in records_of(file) {
     for at in start + 1..start + 9 {
       expect Track.from_bytes(flipped(file, at, rng.below(8))) fails _

@@ -2,7 +2,8 @@ import codec
 import crc
 import half { F16 }
 import ../coverage { Run, Track }
-import ../samples { Values, chromosome_of, depth, minus_zero, sample }
+import ../samples { Chromosomes, chromosome_of, depth, minus_zero, sample_track }
+import ./pieces { DiskFull, Unplugged, next_until_unplugged, pieces_of }
 
 fn small_track() -> Track {
   var track = Track {}
@@ -30,8 +31,6 @@ test "a track is saved and loaded in the documented layout" {
   expect Track.from_bytes(small_file()) == small_track()
 }
 
-type DiskFull {}
-
 test "a failed write stops the save" {
   // There's one write for the header, and three for each of the four records.
   failing = each(1..=13)
@@ -44,16 +43,9 @@ test "a failed write stops the save" {
   expect writes == failing
 }
 
-type Unplugged {}
-
 test "a failed read stops the load, even after the last byte" {
-  (file, failing) = (small_file(), each(0..=73))
-  var reads = 0
-  expect Track.load(() => {
-    if reads == failing { fail Unplugged {} }
-    reads += 1
-    copy file[reads - 1..reads]
-  }) fails Unplugged {}
+  var pieces = pieces_of(small_file()[..each(0..=73)], [1])
+  expect Track.load(() => next_until_unplugged(edit pieces)) fails Unplugged {}
 }
 
 // A track's names and runs, in order, so that a test doesn't rest on the package's `==`.
@@ -61,24 +53,12 @@ fn listed(track: Track) -> List<(Text, List<Run>)> {
   track.chromosomes.map((name, chromosome) => (name, chromosome.all_runs().list()))
 }
 
-type Chromosomes = List<(Text, Int, Values)> where it.size <= 4
-
 test "a saved track loads back exactly, from pieces of any size" (
-  chromosomes: Chromosomes,
+  chromosomes: Chromosomes<Text>,
   size: u8,
 ) {
-  var track = Track {}
-  for (name, seed, values) in chromosomes {
-    track.chromosomes[name] = sample(seed, values).chromosome
-  }
-
-  bytes = track.to_bytes()
-  var pieces = Deque<List<u8>>()
-  for piece in bytes.chunks(Int(size) + 1) {
-    pieces.push_back(copy piece)
-    pieces.push_back([])
-  }
-
+  track = sample_track(chromosomes)
+  var pieces = pieces_of(track.to_bytes(), [Int(size) + 1, 0])
   loaded = Track.load(() => pieces.pop_front())
   expect loaded == track and loaded.chromosomes.keys() == track.chromosomes.keys()
   expect listed(loaded) == listed(track)
@@ -97,8 +77,8 @@ test "a piece may be larger than a record, or be the whole file" {
   var track = Track {}
   track.chromosomes["a"] = chromosome_of(List.filled_by(50_000, i => (depth(F32(i % 3)), 1)))
   bytes = track.to_bytes()
-  var pieces = bytes.chunks(each(65_537, 100_000, bytes.size))
-  expect Track.load(() => copy try pieces.next()) == track
+  var pieces = pieces_of(bytes, [each(65_537, 100_000, bytes.size)])
+  expect Track.load(() => pieces.pop_front()) == track
 }
 
 test "a file that's cut off anywhere is refused" {
