@@ -3,7 +3,7 @@ import half { F16 }
 import random
 import ../coverage { BadLine, BadSizes, LineFault, Track }
 import ../samples { Chromosomes, Values, any_value, depth, mark, sample_track }
-import ./pieces { pieces_of }
+import ./bedgraph_samples { read_in_pieces }
 
 // Unlike generated text, these are names that bedGraph can hold.
 type Name = a | b | c
@@ -60,8 +60,7 @@ type Outcome = chromosomes(List<(Text, List<F16>)>) | refused(BadLine)
 fn outcome_in_pieces(text: [u8], sizes: [(Text, Int)]?, edit rng: random.Rng) -> Outcome {
   longest = 1 + rng.below(30)
   piece_sizes = List.filled_by(text.size, _ => rng.below(longest + 1)) + [longest]
-  var pieces = pieces_of(text, piece_sizes)
-  track = Track.load_bedgraph(depth(9.0), sizes, () => pieces.pop_front()) catch BadLine(refusal) {
+  track = read_in_pieces(text, piece_sizes, sizes, depth(9.0)) catch BadLine(refusal) {
     return :refused(refusal)
   }
 
@@ -116,7 +115,8 @@ fn some_sizes(edit rng: random.Rng) -> List<(Text, Int)>? {
   sizes
 }
 
-fn text_of(rows: [Row], edit rng: random.Rng) -> List<u8> {
+// Writes rows with any of the blanks and line endings that a reader has to accept.
+fn loosely_written(rows: [Row], edit rng: random.Rng) -> List<u8> {
   var text = ""
   for row in rows {
     blank = ["\t", " ", " \t"][rng.below(3)]
@@ -131,7 +131,7 @@ test "reading in any pieces agrees with a plain list of bases" (seed: Int) {
   var rng = random.new(seed)
   for _ in 0..20 {
     (rows, sizes) = (some_rows(edit rng), some_sizes(edit rng))
-    text = text_of(rows, edit rng)
+    text = loosely_written(rows, edit rng)
     expect outcome_in_pieces(text, sizes, edit rng) == plain_outcome(rows, sizes)
   }
 }
@@ -143,11 +143,11 @@ test "the lines on each side of a track line never end up in one track" (seed: I
     if plain_outcome(rows, sizes) is :refused(_) { continue }
 
     at = rng.below(rows.size + 1)
-    var text = text_of(rows[..at], edit rng)
+    var text = loosely_written(rows[..at], edit rng)
     text.extend(["\n", "\n# x\n", "\r\n\nbrowser hide all\n"][rng.below(3)])
     line = text.count(byte => byte == '\n') + 1
     text.extend(["track\n", "track name=b\r\n", " \ttrack\t0 5 1\n"][rng.below(3)])
-    text.extend(text_of(rows[at..], edit rng))
+    text.extend(loosely_written(rows[at..], edit rng))
 
     refusal: Outcome = :refused(BadLine { line, reason: :second_track })
     expected = if at == 0 { plain_outcome(rows, sizes) } else { refusal }
@@ -158,7 +158,7 @@ test "the lines on each side of a track line never end up in one track" (seed: I
 test "damaged text gives the same track or refusal, however it's split or marked" (seed: Int) {
   var rng = random.new(seed)
   for _ in 0..20 {
-    var text = text_of(some_rows(edit rng), edit rng)
+    var text = loosely_written(some_rows(edit rng), edit rng)
     for _ in 0..1 + rng.below(2) {
       strays = concat(["\r\n\t #-.e09", [0, 0xc3, 0xff]])
       text.insert(rng.below(text.size + 1), strays[rng.below(strays.size)])

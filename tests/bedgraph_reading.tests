@@ -1,13 +1,11 @@
-import half { F16 }
 import ../coverage { BadLine, BadSizes, Track }
 import ../samples { chromosome_of, depth, mark, nan, other_nan, zero }
+import ./bedgraph_samples { interleaved_text, read, read_in_pieces }
 import ./pieces { Unplugged, next_until_unplugged, pieces_of }
 
-const text_a = "track type=bedGraph\nchr1 2 5 10\nchr2 0 1 7\nchr1 5 6 10.0\nchr1 8 9 30"
-
 test "lines become runs, with the gap value between them" {
-  text = text_a.replace(" ", each(" ", "\t")) + each("", "\n")
-  track = Track.from_bedgraph(text.replace("\n", each("\n", "\r\n")), zero)
+  text = interleaved_text.replace(" ", each(" ", "\t")) + each("", "\n")
+  track = read(text.replace("\n", each("\n", "\r\n")))
   expect track.chromosomes.keys() == ["chr1", "chr2"]
   expect track.get("chr1")
     == chromosome_of([(zero, 2), (depth(10.0), 4), (zero, 2), (depth(30.0), 1)])
@@ -16,58 +14,47 @@ test "lines become runs, with the gap value between them" {
 
 test "a gap of NaN keeps its bits, and is left out of a mean" {
   gap = each(nan, other_nan)
-  chr1 = try Track.from_bedgraph(text_a, gap).get("chr1")
+  chr1 = try read(interleaved_text, gap: gap).get("chr1")
   expect chr1.mean(0, 9) == 14.0 and chr1.get(0) == gap
 }
 
 test "a refusal gives the first bad line, counting those that are skipped" {
-  expect Track.from_bedgraph("# x\n\nc 0 5 1\nc 4 6 1\nbad", zero) fails BadLine {
-    line: 4,
-    reason: :out_of_order,
-  }
+  expect read("# x\n\nc 0 5 1\nc 4 6 1\nbad") fails BadLine { line: 4, reason: :out_of_order }
 
-  expect Track.from_bedgraph("c 0 5 1\nd 0 9 1\nc 4 6 1", zero) fails BadLine {
-    line: 3,
-    reason: :out_of_order,
-  }
+  expect read("c 0 5 1\nd 0 9 1\nc 4 6 1") fails BadLine { line: 3, reason: :out_of_order }
 
-  expect Track.from_bedgraph(each("c 0 5 65520", "c 0 5 1e999"), zero) fails BadLine {
+  expect read(each("c 0 5 65520", "c 0 5 1e999")) fails BadLine {
     line: 1,
     reason: :value_too_large,
   }
 
   malformed =
     each("c 5 5 1", "c 0 5", "c 0 5 1 x", "c -1 5 1", "c 0 5 1,5", "c 0 9223372036854775808 1")
-  expect Track.from_bedgraph(malformed, zero) fails BadLine { line: 1, reason: :malformed }
+  expect read(malformed) fails BadLine { line: 1, reason: :malformed }
 }
 
 test "a line that has the gap value still counts for the order" {
-  expect Track.from_bedgraph("c 0 5 0\nc 4 6 1", zero) fails BadLine {
-    line: 2,
-    reason: :out_of_order,
-  }
+  expect read("c 0 5 0\nc 4 6 1") fails BadLine { line: 2, reason: :out_of_order }
 }
 
 test "a CR only ends a line along with an LF" {
-  expect Track.from_bedgraph(
-    each("c 0 5 1\r", "c 0 5 1\r\r\n", "c 0 5 1\rc 5 6 1\n"),
-    zero,
-  ) fails BadLine { line: 1, reason: :malformed }
+  text = each("c 0 5 1\r", "c 0 5 1\r\r\n", "c 0 5 1\rc 5 6 1\n")
+  expect read(text) fails BadLine { line: 1, reason: :malformed }
 }
 
 test "a long gap or run takes no time" {
-  track = Track.from_bedgraph("track1 9000000000000 9000000000001 2", zero)
+  track = read("track1 9000000000000 9000000000001 2")
   expect track.get("track1") == chromosome_of([(zero, 9_000_000_000_000), (depth(2.0), 1)])
-  longest = Track.from_bedgraph("c 1 9223372036854775807 2", zero)
+  longest = read("c 1 9223372036854775807 2")
   expect longest.get("c") == chromosome_of([(zero, 1), (depth(2.0), Int.max_value() - 1)])
 }
 
 test "text with no runs gives no chromosomes" {
-  expect Track.from_bedgraph(each("", "\n", "\r\n", "# x\nbrowser hide all\n"), zero) == Track {}
+  expect read(each("", "\n", "\r\n", "# x\nbrowser hide all\n")) == Track {}
 }
 
 test "sizes give the chromosomes, their order and their lengths" {
-  track = Track.from_bedgraph(text_a, zero, [("chr2", 3), ("chrM", 4), ("chr1", 10)])
+  track = read(interleaved_text, [("chr2", 3), ("chrM", 4), ("chr1", 10)])
   expect track.chromosomes.keys() == ["chr2", "chrM", "chr1"]
   expect track.get("chr2") == chromosome_of([(depth(7.0), 1), (zero, 2)])
   expect track.get("chrM") == chromosome_of([(zero, 4)])
@@ -76,52 +63,35 @@ test "sizes give the chromosomes, their order and their lengths" {
 }
 
 test "sizes may have any length" {
-  track = Track.from_bedgraph("", nan, [("chr1", 0), ("chr2", Int.max_value())])
+  track = read("", [("chr1", 0), ("chr2", Int.max_value())], gap: nan)
   expect track.get("chr1")?.length == 0
   expect track.get("chr2") == chromosome_of([(nan, Int.max_value())])
 }
 
 test "a line has to fit the sizes" {
-  expect Track.from_bedgraph(text_a, zero, [("chr1", 10)]) fails BadLine {
-    line: 3,
-    reason: :not_in_sizes,
-  }
+  expect read(interleaved_text, [("chr1", 10)]) fails BadLine { line: 3, reason: :not_in_sizes }
 
-  expect Track.from_bedgraph(text_a, zero, []) fails BadLine { line: 2, reason: :not_in_sizes }
-  expect Track.from_bedgraph(text_a, zero, [("chr1", 8), ("chr2", 1)]) fails BadLine {
+  expect read(interleaved_text, []) fails BadLine { line: 2, reason: :not_in_sizes }
+  expect read(interleaved_text, [("chr1", 8), ("chr2", 1)]) fails BadLine {
     line: 5,
     reason: :past_the_end,
   }
 
-  expect Track.from_bedgraph(text_a, zero, [("chr1", 9), ("chr2", 1)])
-    == Track.from_bedgraph(text_a, zero)
+  expect read(interleaved_text, [("chr1", 9), ("chr2", 1)]) == read(interleaved_text)
 }
 
 test "a line that has several faults gets the first in the list" {
   sizes: List<(Text, Int)> = [("c", 5)]
-  expect Track.from_bedgraph("c 0 5 1\nc 4 6 1e9", zero, sizes) fails BadLine {
-    line: 2,
-    reason: :value_too_large,
-  }
+  expect read("c 0 5 1\nc 4 6 1e9", sizes) fails BadLine { line: 2, reason: :value_too_large }
 
-  expect Track.from_bedgraph("d 0 5 1e9", zero, sizes) fails BadLine {
-    line: 1,
-    reason: :value_too_large,
-  }
+  expect read("d 0 5 1e9", sizes) fails BadLine { line: 1, reason: :value_too_large }
 
-  expect Track.from_bedgraph("c 0 5 1\nc 4 6 1", zero, sizes) fails BadLine {
-    line: 2,
-    reason: :out_of_order,
-  }
+  expect read("c 0 5 1\nc 4 6 1", sizes) fails BadLine { line: 2, reason: :out_of_order }
 }
 
 test "sizes that repeat a name or have a negative length are refused, before any line" {
-  expect Track.from_bedgraph("bad", zero, [
-    ("a", 1),
-    ("b", 1),
-    ("a", 1),
-  ]) fails BadSizes.repeated_name("a")
-  expect Track.from_bedgraph("bad", zero, [("a", 1), ("b", -1)]) fails BadSizes.negative_length("b")
+  expect read("bad", [("a", 1), ("b", 1), ("a", 1)]) fails BadSizes.repeated_name("a")
+  expect read("bad", [("a", 1), ("b", -1)]) fails BadSizes.negative_length("b")
 }
 
 test "a refusal says in words what's wrong" {
@@ -131,30 +101,20 @@ test "a refusal says in words what's wrong" {
   expect "{BadSizes.bad_name("#1")}" == `the sizes have "#1", a name that bedGraph can't hold`
 }
 
-fn in_pieces(text: [u8], size: Int, gap: F16) -> Track {
-  var pieces = pieces_of(text, [size, 0])
-  Track.load_bedgraph(gap, () => pieces.pop_front())
-}
-
 test "a piece may end anywhere, even inside a character or a CRLF" {
-  text = (text_a + "\n\u{e9} 0 1 1").replace(" ", each(" ", "\t")).replace("\n", each("\n", "\r\n"))
+  text = (interleaved_text + "\n\u{e9} 0 1 1")
+    .replace(" ", each(" ", "\t"))
+    .replace("\n", each("\n", "\r\n"))
   gap = each(zero, nan)
   for size in 1..=text.size {
-    track = in_pieces(text, size, gap)
+    track = read_in_pieces(text, [size, 0], gap: gap)
     expect track == Track.from_bedgraph(text, gap)
     expect track.chromosomes.keys() == ["chr1", "chr2", "\u{e9}"]
-    expect in_pieces(text + "\n\nchr2 0 1 7", size, gap) fails BadLine {
+    expect read_in_pieces(text + "\n\nchr2 0 1 7", [size, 0], gap: gap) fails BadLine {
       line: 8,
       reason: :out_of_order,
     }
   }
-}
-
-// Reads text all at once or a byte at a time. A test that calls this runs both ways.
-fn read(text: [u8], sizes: [(Text, Int)]? = none) -> Track {
-  if each(true, false) { return Track.from_bedgraph(text, zero, sizes) }
-  var pieces = pieces_of(text, [1])
-  Track.load_bedgraph(zero, sizes, () => pieces.pop_front())
 }
 
 fn with_or_without(sizes: List<(Text, Int)>) -> List<(Text, Int)>? { each(some(sizes), none) }
@@ -213,12 +173,12 @@ test "sizes are refused for the first entry at fault, and for its name before it
 
 test "a line may be far longer than a piece" {
   name = "c".repeat(200_000)
-  track = in_pieces("{name}{" ".repeat(200_000)}0 5 1.{"0".repeat(200_000)}\n", 3, zero)
+  track = read_in_pieces("{name}{" ".repeat(200_000)}0 5 1.{"0".repeat(200_000)}\n", [3, 0])
   expect track.get(name) == chromosome_of([(depth(1.0), 5)])
 }
 
 test "a failed read is passed on, even after the last byte" {
-  var pieces = pieces_of(text_a.bytes[..each(0..=text_a.size)], [1])
+  var pieces = pieces_of(interleaved_text.bytes[..each(0..=interleaved_text.size)], [1])
   expect Track.load_bedgraph(zero, () => next_until_unplugged(edit pieces)) fails Unplugged {}
 }
 

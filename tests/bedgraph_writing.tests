@@ -1,31 +1,33 @@
 import half { F16 }
 import ../coverage { BadName, Track }
 import ../samples { chromosome_of, depth, mark, minus_zero, nan, other_nan, zero }
+import ./bedgraph_samples { interleaved_text, read }
 import ./pieces { DiskFull }
 
-// In these rows, each space stands for a tab.
-fn text_of(rows: [Str]) -> Text { rows.map(row => row.replace(" ", "\t") + "\n").join("") }
+// Returns the text that has these lines, with a tab for each space.
+fn tabbed(rows: [Str]) -> Text { rows.map(row => row.replace(" ", "\t") + "\n").join("") }
 
-fn track_a() -> Track {
-  rows = ["track type=bedGraph", "chr1 2 5 10", "chr2 0 1 7", "chr1 5 6 10.0", "chr1 8 9 30"]
-  Track.from_bedgraph(text_of(rows), zero, [("chr2", 3), ("chrM", 4), ("chr1", 10)])
+// The sizes put chr2 first, and add a chrM that's all gap.
+fn sample_with_gaps() -> Track {
+  read(interleaved_text, [("chr2", 3), ("chrM", 4), ("chr1", 10)])
 }
 
 test "each run is a line, in the track's order" {
-  expect track_a().to_bedgraph() == text_of([
+  expect sample_with_gaps().to_bedgraph() == tabbed([
     "chr2 0 1 7", "chr2 1 3 0", "chrM 0 4 0", "chr1 0 2 0", "chr1 2 6 10", "chr1 6 8 0",
     "chr1 8 9 30", "chr1 9 10 0",
   ])
 }
 
 test "runs of the gap value are left out" {
-  expect track_a().to_bedgraph(zero) == text_of(["chr2 0 1 7", "chr1 2 6 10", "chr1 8 9 30"])
+  expect sample_with_gaps().to_bedgraph(zero)
+    == tabbed(["chr2 0 1 7", "chr1 2 6 10", "chr1 8 9 30"])
 }
 
 test "values are rounded when they're read, and written with the fewest places" {
   values = "2048 2049 2051 1e-1 -0 0 NaN 65519 0.15625 6e-8 -inf 4104".words().list()
   text = List.filled_by(values.size, base => "c {base} {base + 1} {values[base]}").join("\n")
-  expect Track.from_bedgraph(text, zero).to_bedgraph(zero) == text_of([
+  expect Track.from_bedgraph(text, zero).to_bedgraph(zero) == tabbed([
     "c 0 2 2048", "c 2 3 2052", "c 3 4 0.1", "c 4 5 -0", "c 6 7 nan", "c 7 8 65504", "c 8 9 0.1562",
     "c 9 10 0.00000006", "c 10 11 -inf", "c 11 12 4104",
   ])
@@ -34,9 +36,9 @@ test "values are rounded when they're read, and written with the fewest places" 
 test "a gap leaves out only its own bits, unless it's a NaN" {
   var track = Track {}
   track.chromosomes["c"] = chromosome_of([(zero, 1), (minus_zero, 1), (nan, 1), (other_nan, 1)])
-  expect track.to_bedgraph(minus_zero) == text_of(["c 0 1 0", "c 2 3 nan", "c 3 4 nan"])
+  expect track.to_bedgraph(minus_zero) == tabbed(["c 0 1 0", "c 2 3 nan", "c 3 4 nan"])
   expect track.to_bedgraph(each(nan, other_nan, F16.from_bits(0x7c01)))
-    == text_of(["c 0 1 0", "c 1 2 -0"])
+    == tabbed(["c 0 1 0", "c 1 2 -0"])
 }
 
 test "a long run takes no time" {
@@ -82,7 +84,7 @@ test "the pieces are small, and make up the whole text" {
   long_track().save_bedgraph(piece => pieces.push(piece))
   expect pieces.size == 4 and pieces.all(piece => 0 < piece.size < 66_000)
   expect pieces.join([]).into_text()
-    == text_of(List.filled_by(12_000, i => "chr1 {i} {i + 1} {i % 3}").map(row => row[..]))
+    == tabbed(List.filled_by(12_000, i => "chr1 {i} {i + 1} {i % 3}").map(row => row[..]))
 }
 
 test "a failed write is passed on, and nothing more is written" {
