@@ -69,6 +69,11 @@ test "a refusal says in words what's wrong" {
     == "line 4 of the bedGraph is refused, since it's malformed"
   expect "{BadSizes.repeated_name("a")}" == `the sizes have "a" twice`
   expect "{BadSizes.bad_name("#1")}" == `the sizes have "#1", a name that bedGraph can't hold`
+  expect read("c 0 5 70000\n") fails BadLine(bad)
+    and "{bad}"
+      == "line 1 of the bedGraph is refused, since its value is too large for a half float"
+  expect read("", [("chr1", -1)]) fails BadSizes(bad)
+    and "{bad}" == `the sizes give "chr1" a negative length`
 }
 
 // ---- Line endings ----

@@ -33,6 +33,11 @@ test "values are rounded when they're read, and written with the fewest places" 
   ])
 }
 
+test "a value that's too small for a half float is read as a zero, with its sign" {
+  track = read("c 0 1 2e-8\nc 1 2 4e-8\nc 2 3 -2e-8\n")
+  expect track.to_bedgraph(zero) == tabbed(["c 1 2 0.00000006", "c 2 3 -0"])
+}
+
 test "a gap leaves out only its own bits, unless it's a NaN" {
   var track = Track {}
   track.chromosomes["c"] = chromosome_of([(zero, 1), (minus_zero, 1), (nan, 1), (other_nan, 1)])
@@ -54,6 +59,30 @@ test "a track with no runs gives no text" {
   expect track.to_bedgraph() == ""
 }
 
+test "writing with a gap and reading without sizes loses the gaps that no line follows" {
+  track = read("chr1 0 4 10\nchr1 4 10 0\nchrY 0 10 0\n")
+  expect (try track.get("chr1")).median(0, 10) == 0.0
+
+  read_back = read(track.to_bedgraph(zero))
+  expect read_back.get("chrY") is none
+  chr1 = try read_back.get("chr1")
+  expect chr1.length == 4 and chr1.median(0, 4) == 10.0
+}
+
+test "text that was cut off inside a value is read, and the rest of its chromosome is gap" {
+  track = read("chr1 0 5 10\nchr1 5 9 3", [("chr1", 12)])
+  expect track.to_bedgraph() == tabbed(["chr1 0 5 10", "chr1 5 9 3", "chr1 9 12 0"])
+}
+
+test "appending to a copy of a loaded track changes only the copy" {
+  loaded = Track.from_bytes(read("chr1 0 5 10\nchr1 5 9 30\n").to_bytes())
+  var longer = copy loaded
+  longer.get_or_add("chr1").append_run(depth(30.0), 3)
+  expect longer.to_bedgraph() == tabbed(["chr1 0 5 10", "chr1 5 12 30"])
+  expect (try longer.get("chr1")).median(0, 12) == 30.0
+  expect loaded.to_bedgraph() == tabbed(["chr1 0 5 10", "chr1 5 9 30"])
+}
+
 // Its text fills several pieces.
 fn long_track() -> Track {
   var track = Track {}
@@ -70,6 +99,13 @@ test "a name that couldn't be read back is refused, before anything is written" 
   expect writes == 0
   expect track.to_bedgraph() fails BadName { name }
   expect Track.from_bytes(track.to_bytes()) == track
+}
+
+test "a name's refusal says in words what's wrong" {
+  var track = Track {}
+  track.get_or_add("chr 2").append(zero)
+  expect track.to_bedgraph() fails bad
+    and "{bad}" == `bedGraph can't hold a chromosome named "chr 2"`
 }
 
 test "a name that only looks like a bad one is written, and reads back" {

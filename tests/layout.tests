@@ -31,6 +31,11 @@ test "a track is saved and loaded in the documented layout" {
   expect Track.from_bytes(small_file()) == small_track()
 }
 
+test "a track with no chromosomes is saved as 22 bytes, and loads back" {
+  file = Track {}.to_bytes()
+  expect file.size == 22 and Track.from_bytes(file) == Track {}
+}
+
 test "a failed write stops the save" {
   // There's one write for the header, and three for each of the four records.
   failing = each(1..=13)
@@ -102,6 +107,13 @@ test "a refusal says what's wrong, and where" {
 
   // This loses the whole record of runs.
   expect Track.from_bytes(file[..26] + file[46..]) fails :wrong_checksum(26)
+}
+
+test "a refusal says in words what's wrong" {
+  expect Track.from_bytes(Track {}.to_bytes() + [0]) fails bad
+    and "{bad}" == "there's more data after the track, at byte 22"
+  expect Track.from_bytes("") fails bad and "{bad}" == "the track is cut off"
+  expect Track.from_bytes("chr1\t0\t5\t10\n") fails bad and "{bad}" == "this isn't a coverage track"
 }
 
 test "a file that's shorter than the header is only cut off if it starts as a track does" {

@@ -122,6 +122,19 @@ test "odd values and thresholds compare as floats do" {
   expect chromosome.count_above(0, chromosome.length, zero) == 1 << 40
 }
 
+test "a threshold is rounded to a half float" {
+  chromosome = chromosome_of([(depth(2052.0), 5)])
+  expect chromosome.count_above(0, 5, depth(2051.0)) == 0
+  expect chromosome.count_above(0, 5, depth(2050.0)) == 5
+}
+
+test "bases of -0 have a mean of 0 and a maximum of -0, and aren't above -0" {
+  chromosome = chromosome_of([(minus_zero, 3)])
+  expect (try chromosome.mean(0, 3)).bits() == 0
+  expect chromosome.maximum(0, 3) == minus_zero
+  expect chromosome.count_above(0, 3, minus_zero) == 0
+}
+
 test "the spans above a threshold are what a scan finds" (seed: Int, values: Values) {
   made = sample(seed, values)
   var rng = random.stream(seed, 2)
