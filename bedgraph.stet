@@ -91,7 +91,7 @@ fn TextReader.new(gap: F16, sizes: [(Text, Int)]?) -> TextReader fails BadSizes 
     invariant every earlier in 0..index { fault_at(given, earlier) is none }
 
     prove if fault_at(given, index) is not none { first_fault(sizes) == fault_at(given, index) }
-    if not lines.is_readable(name) { fail :bad_name(name) }
+    if not lines.is_readable_name(name) { fail :bad_name(name) }
     if track.chromosomes.has(name) { fail :repeated_name(name) }
     if length < 0 { fail :negative_length(name) }
     track.chromosomes[name] = Chromosome.new()
@@ -281,7 +281,7 @@ fn check_names(track: Track) fails BadName {
   }
 
   for name, _ in track.chromosomes {
-    if not lines.is_readable(name) { fail BadName { name } }
+    if not lines.is_readable_name(name) { fail BadName { name } }
   }
 }
 

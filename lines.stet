@@ -27,7 +27,8 @@ pub LineFault is Shown {
   }
 }
 
-// A `track` line is the header that starts a track.
+// A line that isn't refused. A blank line, a comment or a `browser` line is skipped, a `track` line
+// is the header that starts a track, and any other is an entry of data.
 pub type Line = skipped | track_line | entry(Entry)
 
 // What a line of data says: that some bases of a chromosome have a value.
@@ -51,15 +52,17 @@ pub fn parse(line: [u8]) -> Line fails LineFault {
   if line.has('\r') { fail :malformed }
 
   (name_field, after_name) = cut_field(line)
-  if name_field == "track".bytes { return :track_line }
-  if is_skipped(name_field) { return :skipped }
+  match role_of(name_field) {
+    :name => {}
+    :skips_line => return :skipped
+    :starts_track => return :track_line
+    :forbidden => fail :malformed
+  }
+
   (start_field, after_start) = cut_field(after_name)
   (end_field, after_end) = cut_field(after_start)
   (value_field, after_value) = cut_field(after_end)
   if not cut_field(after_value).0.is_empty() { fail :malformed }
-
-  // A mark doesn't print, so it would start a second chromosome that looks like the first.
-  if name_field.starts_with(byte_order_mark) { fail :malformed }
   name = name_field.utf8() else fail :malformed
   from = start_field.parse_digits(10) else fail :malformed
   to = end_field.parse_digits(10) else fail :malformed
@@ -82,18 +85,31 @@ inline fn cut_field(text: [u8]) -> ([u8], [u8]) {
   (rest[..size], rest[size..])
 }
 
-fn is_skipped(first_field: [u8]) -> Bool {
-  first_field.is_empty() or first_field[0] == '#' or first_field == "browser".bytes
+// What a first field makes of its line.
+type Role = name | skips_line | starts_track | forbidden
+
+// This is the whole rule for which fields are names. Reading and writing both go by it.
+inline fn role_of(first_field: [u8]) -> Role {
+  if first_field.is_empty() or first_field[0] == '#' { return :skips_line }
+  if first_field == "browser".bytes { return :skips_line }
+  if first_field == "track".bytes { return :starts_track }
+
+  // A mark doesn't print, so it would start a second chromosome that looks like the first.
+  if first_field.starts_with(byte_order_mark) { :forbidden } else { :name }
 }
 
 // Whether `parse` would give this name back from a line that began with it.
-pub fn is_readable(name: Str) -> Bool {
+pub fn is_readable_name(name: Str) -> Bool {
   claim result == is_good_name(name.bytes)
 
-  not is_skipped(name)
-    and name != "track"
-    and not name.starts_with(byte_order_mark)
-    and name.bytes.all(byte => byte is not ' ' | '\t' | '\r' | '\n')
+  is_one_field(name) and role_of(name) is :name
+}
+
+// Whether some text would be read as a single field, and not be split or end its line.
+pub fn is_one_field(text: Str) -> Bool {
+  claim result == is_word(text.bytes)
+
+  not text.is_empty() and text.bytes.all(byte => byte is not ' ' | '\t' | '\r' | '\n')
 }
 
 // Appends a run's line, with its ending.

@@ -82,8 +82,7 @@ spec fn with_line(reading: Reading, line: [u8]) -> Reading {
   opaque
 
   counted = Reading { ..reading, line_count: reading.line_count + 1 }
-  unmarked = if reading.line_count == 0 and lines.has_mark(line) { line[3..] } else { line }
-  match lines.meaning_of(unmarked) {
+  match lines.meaning_of(if reading.line_count == 0 { lines.unmarked(line) } else { line }) {
     :skipped => counted
     :track_line => if reading.has_data { refused(counted, :second_track) } else { counted }
     :refused(reason) => refused(counted, reason)

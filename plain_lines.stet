@@ -19,7 +19,7 @@ pub spec fn meaning_of(line: [u8]) -> Meaning {
   fields = fields_of(line)
   if fields.size > 0 and fields[0] == "track".bytes { return :track_line }
   if fields.size == 0 or starts_no_data(fields[0]) { return :skipped }
-  if fields.size != 4 or not is_utf8(fields[0]) or has_mark(fields[0]) {
+  if fields.size != 4 or not is_utf8(fields[0]) or starts_with_mark(fields[0]) {
     return :refused(:malformed)
   }
 
@@ -50,9 +50,14 @@ spec fn starts_no_data(field: [u8]) -> Bool {
   field.first() == '#' or field == "track".bytes or field == "browser".bytes
 }
 
-// Whether some bytes begin with a byte order mark.
-pub spec fn has_mark(bytes: [u8]) -> Bool {
+// In UTF-8, a byte order mark is these three bytes.
+pub spec fn starts_with_mark(bytes: [u8]) -> Bool {
   bytes.size >= 3 and bytes[0] == 0xef and bytes[1] == 0xbb and bytes[2] == 0xbf
+}
+
+// Drops the three bytes of a byte order mark, if some bytes start with one.
+pub spec fn unmarked(bytes: [u8]) -> [u8] {
+  if starts_with_mark(bytes) { bytes[3..] } else { bytes }
 }
 
 // The line that's written for an interval, without its ending.
@@ -69,7 +74,7 @@ pub spec fn line_of(interval: Interval) -> [u8] {
 }
 
 pub spec fn is_good_name(name: [u8]) -> Bool {
-  is_word(name) and not starts_no_data(name) and not has_mark(name)
+  is_word(name) and not starts_no_data(name) and not starts_with_mark(name)
 }
 
 pub spec fn is_word(bytes: [u8]) -> Bool {

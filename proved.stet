@@ -225,6 +225,8 @@ fn value_reads_back(value: F16) -> Bool {
   var text = ""
   decimals.put(edit text, value)
   parsed = decimals.parse(text) catch _ { return false }
-  lines.is_readable(text)
+
+  // The parser only gets the whole of this text if it's a single field of its line.
+  lines.is_one_field(text)
     and parsed.bits() == if value.bits() & 0x7fff > 0x7c00 { 0x7e00 } else { value.bits() }
 }

@@ -126,7 +126,7 @@ proof fn lone_cr_is_held(start: Reading, text: [u8], at: Int) {
 }
 
 internal proof fn mark_changes_no_reading(text: [u8], gap: F16, sizes: [(Text, Int)]?) {
-  require not lines.has_mark(text)
+  require not lines.starts_with_mark(text)
   claim reading_of("\u{feff}".bytes + text, gap, sizes) == reading_of(text, gap, sizes)
 
   start = first_reading(gap, sizes)
@@ -138,7 +138,7 @@ internal proof fn mark_changes_no_reading(text: [u8], gap: F16, sizes: [(Text, I
 // A mark stays before the first line until that ends, and then leaves no trace.
 proof fn mark_is_held(start: Reading, text: [u8]) {
   require start.line_count == 0, start.unfinished.size == 0, start.refusal is none
-  require not lines.has_mark(text)
+  require not lines.starts_with_mark(text)
 
   spec plain = with_text(start, text)
   spec marked = with_text(Reading { ..start, unfinished: "\u{feff}".bytes }, text)
