@@ -1,6 +1,6 @@
 // A plain reader of bedGraph, which takes one byte at a time and keeps a value for each base, and a
-// plain writer. They share no code with bedgraph.stet, which is proved against them. None of this
-// runs.
+// plain writer. They share no code with TextReader and TextWriter, which are proved against them.
+// None of this runs.
 part of track
 
 internal spec data Refusal { line: Int, reason: LineFault }

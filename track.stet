@@ -2,6 +2,8 @@
 part layout
 part plain_layout
 part bedgraph
+part bedgraph_reader
+part bedgraph_writer
 part plain_bedgraph
 part proofs/layout
 part proofs/damage
