@@ -83,8 +83,13 @@ fn TextReader.add_piece(edit self, piece: [u8]) fails BadLine {
 }
 
 fn without_cr(line: [u8]) -> [u8] { line.strip_suffix("\r") else line }
-fn without_mark(line: [u8]) -> [u8] { line.strip_prefix(lines.byte_order_mark) else line }
 
+// A byte order mark is only ignored at the very start of the text.
+fn without_first_mark(line: [u8], number: Int) -> [u8] {
+  if number == 1 { line.strip_prefix(lines.byte_order_mark) else line } else { line }
+}
+
+// Counts a line that has had its ending removed, and gives its number to any refusal of it.
 fn TextReader.add_line(edit self, line: [u8]) fails BadLine {
   spec next = with_line((old self).reading(), line)
 
@@ -95,20 +100,21 @@ fn TextReader.add_line(edit self, line: [u8]) fails BadLine {
   }
 
   @line_count = @line_count.checked_add(1) else panic("no text has 2^63 lines")
-  unmarked = if @line_count == 1 { without_mark(line) } else { line }
-  {
-    match lines.parse(unmarked) {
-      :skipped => {}
-
-      // The text can't show whether a later header starts another sample or repeats the first.
-      :track_line => if @has_data { fail LineFault.second_track }
-      :entry(entry) => {
-        @has_data = true
-        @add_entry(entry)
-      }
-    }
-  } catch reason {
+  @apply(lines.parse(without_first_mark(line, @line_count))) catch reason {
     fail BadLine { line: @line_count, reason }
+  }
+}
+
+inline fn TextReader.apply(edit self, line: Line) fails LineFault {
+  match line {
+    :skipped => {}
+
+    // The text can't show whether a later header starts another sample or repeats the first.
+    :track_line => if @has_data { fail :second_track }
+    :entry(entry) => {
+      @has_data = true
+      @add_entry(entry)
+    }
   }
 }
 

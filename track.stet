@@ -14,7 +14,7 @@ import crc
 import half { F16 }
 import leb128
 import ./chromosome { Chromosome }
-import ./lines { Entry, LineFault }
+import ./lines { Entry, Line, LineFault }
 import ./model { repeated }
 import ./page { Bases }
 import ./totals { is_number }
