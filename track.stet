@@ -1,5 +1,7 @@
 // A track is the coverage of a whole genome.
 part layout
+part layout_reader
+part layout_writer
 part plain_layout
 part bedgraph
 part bedgraph_reader
