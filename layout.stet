@@ -28,8 +28,8 @@ const record_size = 1 << 16
 
 // Passes the track's bytes to `write`, a piece at a time.
 pub fn Track.save<E>(self, write: fn([u8]) fails E) fails E {
-  var output = Output {}
-  write_track(self, edit output, write)
+  var writer = BinaryWriter {}
+  writer.put_track(self, write)
 }
 
 // Returns all that `save` would write.
@@ -37,9 +37,9 @@ pub fn Track.to_bytes(self) -> List<u8> {
   claim contents_of(result) == some(@contents())
   claim terminates
 
-  var bytes = List<u8>(), output = Output {}
-  write_track(self, edit output, piece => {
-    invariant bytes == output.written
+  var bytes = List<u8>(), writer = BinaryWriter {}
+  writer.put_track(self, piece => {
+    invariant bytes == writer.written
 
     bytes.extend(piece)
   })
@@ -51,8 +51,8 @@ pub fn Track.to_bytes(self) -> List<u8> {
 // empty piece doesn't end the file.
 pub fn Track.load<E>(next_piece: fn() -> List<u8>? fails E | BadFile) -> Track fails E | BadFile {
   // What's claimed of `read_track` holds for any file, so it doesn't matter which is named here.
-  var input = Input.new(proof_only([]))
-  read_track(edit input, next_piece)
+  var reader = BinaryReader.new(proof_only([]))
+  reader.read_track(next_piece)
 }
 
 // Loads a track from a whole file.
@@ -62,9 +62,9 @@ pub fn Track.from_bytes(bytes: [u8]) -> Track fails BadFile {
   claim (fails BadFile.not_a_track) == is_another_kind(bytes)
   claim terminates
 
-  var input = Input.new(proof_only(bytes)), given = 0
-  read_track(edit input, () => {
-    invariant input.is_file and input.file == bytes and given == input.received() <= bytes.size
+  var reader = BinaryReader.new(proof_only(bytes)), given = 0
+  reader.read_track(() => {
+    invariant reader.is_file and reader.file == bytes and given == reader.received() <= bytes.size
 
     if given == bytes.size { return none }
     piece = bytes[given..].first_items(record_size)

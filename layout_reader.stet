@@ -2,7 +2,7 @@
 part of track
 
 // A file that's being read. `piece[used..]` has the bytes that come next, from `offset` on.
-type Input {
+type BinaryReader {
   piece: List<u8>,
   used: Size,
   offset: Int,
@@ -17,105 +17,105 @@ type Input {
     @offset <= @file.size and @piece[@used..].is_prefix_of(@file[@offset..])
   }
 
-fn Input.new(file: ProofOnly<List<u8>>) -> Input {
-  Input { piece: [], used: 0, offset: 0, file, is_file: proof_only(true) }
+fn BinaryReader.new(file: ProofOnly<List<u8>>) -> BinaryReader {
+  BinaryReader { piece: [], used: 0, offset: 0, file, is_file: proof_only(true) }
 }
 
 // The part of the file that hasn't been read.
-spec fn Input.rest(self) -> [u8] { @file[min(@offset, @file.size)..] }
+spec fn BinaryReader.rest(self) -> [u8] { @file[min(@offset, @file.size)..] }
 
 // How many bytes have arrived, whether they've been read or not.
-spec fn Input.received(self) -> Int { @offset + @piece.size - @used }
+spec fn BinaryReader.received(self) -> Int { @offset + @piece.size - @used }
 
 // However a file is split into pieces, this loads what it holds, or refuses it if it isn't valid.
-fn read_track<E>(edit input: Input, next_piece: fn() -> List<u8>? fails E | BadFile) -> Track
+fn BinaryReader.read_track<E>(edit self, next_piece: fn() -> List<u8>? fails E | BadFile) -> Track
     fails E | BadFile {
-  proved require input.offset == 0
-  claim input.file == old input.file
-  claim if input.is_file and succeeds { contents_of(input.file) == some(result.contents()) }
-  claim if input.is_file and fails { contents_of(input.file) is none }
-  claim if input.is_file { (fails BadFile.not_a_track) == is_another_kind(input.file) }
+  proved require @offset == 0
+  claim @file == old @file
+  claim if @is_file and succeeds { contents_of(@file) == some(result.contents()) }
+  claim if @is_file and fails { contents_of(@file) is none }
+  claim if @is_file { (fails BadFile.not_a_track) == is_another_kind(@file) }
 
   var track = Track {}
-  var checksum = read_header(edit input, next_piece)
+  var checksum = @read_header(next_piece)
   loop {
-    invariant input.file == old input.file
-    invariant if input.is_file { not is_another_kind(input.file) }
-    invariant if input.is_file {
-      contents_of(input.file) == with_records(track.contents(), checksum, input.rest())
+    invariant @file == old @file
+    invariant if @is_file { not is_another_kind(@file) }
+    invariant if @is_file {
+      contents_of(@file) == with_records(track.contents(), checksum, @rest())
     }
 
-    decreases Int.max_value() - input.offset
+    decreases Int.max_value() - @offset
 
-    offset = input.offset
-    (kind, body) = read_record(edit input, edit checksum, next_piece)
+    offset = @offset
+    (kind, body) = @read_record(edit checksum, next_piece)
     if kind == 'E' and body.is_empty() { break }
     if not track.try_apply(kind, body) { fail BadFile.bad_record(offset) }
   }
 
-  if input.has_more(next_piece) { fail BadFile.extra_bytes(input.offset) }
+  if @has_more(next_piece) { fail BadFile.extra_bytes(@offset) }
   track
 }
 
 // Returns the header's checksum.
-fn read_header<E>(edit input: Input, next_piece: fn() -> List<u8>? fails E | BadFile) -> u32
+fn BinaryReader.read_header<E>(edit self, next_piece: fn() -> List<u8>? fails E | BadFile) -> u32
     fails E | BadFile {
-  proved require input.offset == 0
-  claim input.file == old input.file
-  claim if input.is_file {
-    contents_of(input.file) == if succeeds { with_records([], result, input.rest()) } else { none }
+  proved require @offset == 0
+  claim @file == old @file
+  claim if @is_file {
+    contents_of(@file) == if succeeds { with_records([], result, @rest()) } else { none }
   }
 
-  claim if input.is_file { (fails BadFile.not_a_track) == is_another_kind(input.file) }
+  claim if @is_file { (fails BadFile.not_a_track) == is_another_kind(@file) }
 
   // This goes a byte at a time, so that a short file of another kind isn't taken to be cut off.
   for at in 0..magic.size {
-    invariant input.file == old input.file and input.offset == at
-    invariant if input.is_file { input.file[..at] == magic.bytes[..at] }
+    invariant @file == old @file and @offset == at
+    invariant if @is_file { @file[..at] == magic.bytes[..at] }
 
-    if input.read(1, next_piece)[0] != magic[at] { fail BadFile.not_a_track }
+    if @read(1, next_piece)[0] != magic[at] { fail BadFile.not_a_track }
   }
 
-  number = input.read(1, next_piece)[0]
+  number = @read(1, next_piece)[0]
   if number != version { fail BadFile.unknown_version(number) }
   crc.crc32c(0, concat([magic, [version]]))
 }
 
 // Returns a record's kind and body, and adds it to the checksum.
-fn read_record<E>(
-  edit input: Input,
+fn BinaryReader.read_record<E>(
+  edit self,
   edit checksum: u32,
   next_piece: fn() -> List<u8>? fails E | BadFile,
 ) -> (u8, List<u8>) fails E | BadFile {
-  claim input.file == old input.file and (old input.is_file or not input.is_file)
-  claim if succeeds { input.offset > old input.offset }
-  claim if input.is_file { never (fails BadFile.not_a_track) }
-  claim if input.is_file {
-    if first_record(old checksum, (old input).rest()) is some(record) {
+  claim @file == old @file and (old @is_file or not @is_file)
+  claim if succeeds { @offset > old @offset }
+  claim if @is_file { never (fails BadFile.not_a_track) }
+  claim if @is_file {
+    if first_record(old checksum, (old self).rest()) is some(record) {
       succeeds
         and result.0 == record.kind
         and result.1 == record.body
         and checksum == record.checksum
-        and input.rest() == record.rest
+        and @rest() == record.rest
     } else {
       fails
     }
   }
 
-  offset = input.offset
-  head = input.read(head_size, next_piece)
-  body = input.read(head.load_le64(1), next_piece)
+  offset = @offset
+  head = @read(head_size, next_piece)
+  body = @read(head.load_le64(1), next_piece)
   proof loads_64(head, 1)
   proof checksums_join(checksum, head, body)
   checksum = crc.crc32c(crc.crc32c(checksum, head), body)
-  saved = input.read(checksum_size, next_piece)
+  saved = @read(checksum_size, next_piece)
   proof loads_32(saved, 0)
   if saved.load_le32(0) != checksum { fail BadFile.wrong_checksum(offset) }
 
   (head[0], body)
 }
 
-fn Input.has_more<E>(edit self, next_piece: fn() -> List<u8>? fails E) -> Bool fails E {
+fn BinaryReader.has_more<E>(edit self, next_piece: fn() -> List<u8>? fails E) -> Bool fails E {
   claim @file == old @file and @offset == old @offset and (old @is_file or not @is_file)
   claim if succeeds { result == (@used < @piece.size) }
   claim if @is_file { succeeds and result == (@offset < @file.size) }
@@ -132,15 +132,18 @@ fn Input.has_more<E>(edit self, next_piece: fn() -> List<u8>? fails E) -> Bool f
     }
 
     is_file: ProofOnly<Bool> = proof_only(@is_file and piece.is_prefix_of(@rest()))
-    self = Input { piece, used: 0, offset: @offset, file: @file, is_file }
+    self = BinaryReader { piece, used: 0, offset: @offset, file: @file, is_file }
   }
 
   true
 }
 
 // Memory grows only as bytes arrive, since a damaged file may give any size.
-fn Input.read<E>(edit self, size: u64, next_piece: fn() -> List<u8>? fails E | BadFile) -> List<u8>
-    fails E | BadFile {
+fn BinaryReader.read<E>(
+  edit self,
+  size: u64,
+  next_piece: fn() -> List<u8>? fails E | BadFile,
+) -> List<u8> fails E | BadFile {
   claim if succeeds { result.size == size and @offset == old @offset + size }
   claim @file == old @file and (old @is_file or not @is_file)
   claim if @is_file {

@@ -2,7 +2,7 @@
 part of track
 
 // A file that's being written.
-type Output {
+type BinaryWriter {
   checksum: u32 = 0,
 
   // For proofs, all that has been passed to `write`, and the chromosomes that it gives.
@@ -11,49 +11,49 @@ type Output {
 }
 
 // Writes a valid file, which holds the track's names and bases.
-fn write_track<E>(track: Track, edit output: Output, write: fn([u8]) fails E) fails E {
-  proved require output.written.size == 0 and output.stored.size == 0
-  claim if succeeds { contents_of(output.written) == some(track.contents()) }
+fn BinaryWriter.put_track<E>(edit self, track: Track, write: fn([u8]) fails E) fails E {
+  proved require @written.size == 0 and @stored.size == 0
+  claim if succeeds { contents_of(@written) == some(track.contents()) }
 
   header = concat([magic, [version]])
-  output.put(header, write)
-  output.checksum = crc.crc32c(0, header)
-  proof starts_a_file(output)
+  @put(header, write)
+  @checksum = crc.crc32c(0, header)
+  proof starts_a_file(self)
 
   var body = List<u8>()
   for index in 0..track.chromosomes.size {
-    invariant output.is_open() and output.stored == track.contents()[..index] and body.size == 0
+    invariant @is_open() and @stored == track.contents()[..index] and body.size == 0
 
-    output.put_record('C', track.chromosomes.key_at(index).bytes, write)
-    write_runs(track.chromosomes.value_at(index), edit body, edit output, write)
+    @put_record('C', track.chromosomes.key_at(index).bytes, write)
+    @put_runs(track.chromosomes.value_at(index), edit body, write)
   }
 
-  output.put_record('E', [], write)
+  @put_record('E', [], write)
 }
 
 // Writes the runs of the chromosome that was named last. `body` is only a buffer.
-fn write_runs<E>(
+fn BinaryWriter.put_runs<E>(
+  edit self,
   chromosome: Chromosome,
   edit body: List<u8>,
-  edit output: Output,
   write: fn([u8]) fails E,
 ) fails E {
   spec bases = chromosome.bases
-  spec named = old output.stored
+  spec named = old @stored
 
   proved require body.size == 0
-    and output.is_open()
+    and @is_open()
     and named.last() is some(last)
     and last.bases.size == 0
   claim if succeeds {
-    body.size == 0 and output.is_open() and output.stored == ending_with(named, bases)
+    body.size == 0 and @is_open() and @stored == ending_with(named, bases)
   }
 
   // The bases before `saved` have been written, and `body` has those from there to `done`.
   spec var saved = 0, done = 0
   for run in chromosome.all_runs() {
     invariant 0 <= saved <= done == _rest.at
-    invariant output.is_open() and output.stored == ending_with(named, bases[..saved])
+    invariant @is_open() and @stored == ending_with(named, bases[..saved])
     invariant body_leads(body, bases[..saved], bases[..done])
     invariant done < chromosome.length or (saved == done and body.size == 0)
 
@@ -66,23 +66,23 @@ fn write_runs<E>(
     prove body_leads(body, bases[..saved], bases[..done])
     if body.size >= record_size or run.to == chromosome.length {
       proof ends_a_body(body, bases[..saved], bases[..done])
-      output.put_record('R', body, write)
+      @put_record('R', body, write)
       spec saved = done
       body.clear()
     }
   }
 }
 
-fn Output.put<E>(edit self, bytes: [u8], write: fn([u8]) fails E) fails E {
+fn BinaryWriter.put<E>(edit self, bytes: [u8], write: fn([u8]) fails E) fails E {
   claim if succeeds {
-    identical(self, Output { ..old self, written: old @written + bytes })
+    identical(self, BinaryWriter { ..old self, written: old @written + bytes })
   }
 
   write(bytes)
   @written = proof_only(@written + bytes)
 }
 
-fn Output.put_record<E>(edit self, kind: u8, body: [u8], write: fn([u8]) fails E) fails E {
+fn BinaryWriter.put_record<E>(edit self, kind: u8, body: [u8], write: fn([u8]) fails E) fails E {
   proved require @is_open()
   claim if succeeds and with_record(old @stored, kind, body) is some(next) {
     @is_open() and @stored == next

@@ -11,9 +11,9 @@ fn load_in_pieces(file: [u8], sizes: [Size]) -> Track fails BadFile {
   claim if succeeds { contents_of(file) == some(result.contents()) }
   claim if fails { contents_of(file) is none }
 
-  var input = Input.new(proof_only(file)), given = 0, pieces = 0
-  read_track(edit input, () => {
-    invariant input.is_file and input.file == file and given == input.received() <= file.size
+  var reader = BinaryReader.new(proof_only(file)), given = 0, pieces = 0
+  reader.read_track(() => {
+    invariant reader.is_file and reader.file == file and given == reader.received() <= file.size
     invariant 0 <= pieces <= sizes.size
 
     if given == file.size and pieces == sizes.size { return none }
@@ -29,7 +29,7 @@ fn load_in_pieces(file: [u8], sizes: [Size]) -> Track fails BadFile {
 spec data Rest { bytes: List<u8> }
 
 // What's been written is a header and some records, which give the chromosomes in `stored`.
-spec fn Output.is_open(self) -> Bool {
+spec fn BinaryWriter.is_open(self) -> Bool {
   opaque
 
   every rest: Rest {
@@ -44,7 +44,7 @@ spec fn ending_with(stored: [Stored], bases: [F16]) -> List<Stored> {
 }
 
 // This has one more record than `before`.
-spec fn Output.follows(self, before: Output, kind: u8, body: [u8]) -> Bool {
+spec fn BinaryWriter.follows(self, before: BinaryWriter, kind: u8, body: [u8]) -> Bool {
   opaque
 
   before.written.is_prefix_of(@written) and every rest: Rest {
@@ -60,48 +60,60 @@ spec fn body_leads(body: [u8], from: [F16], to: [F16]) -> Bool {
   }
 }
 
-proof fn starts_a_file(output: Output) {
-  require output.written == "COVTRACK".bytes + [1],
-    output.checksum == crc.crc32c_of(0, output.written)
-  require output.stored.size == 0
-  claim output.is_open()
+proof fn starts_a_file(writer: BinaryWriter) {
+  require writer.written == "COVTRACK".bytes + [1],
+    writer.checksum == crc.crc32c_of(0, writer.written)
+  require writer.stored.size == 0
+  claim writer.is_open()
 }
 
-proof fn is_a_record(before: Output, head: [u8], body: [u8], tail: [u8], output: Output) {
+proof fn is_a_record(
+  before: BinaryWriter,
+  head: [u8],
+  body: [u8],
+  tail: [u8],
+  writer: BinaryWriter,
+) {
   require head.size == 9, little_endian(head[1..9]) == body.size
-  require output.checksum == crc.crc32c_of(before.checksum, head + body)
-  require tail.size == 4, little_endian(tail) == output.checksum
-  require output.written == before.written + head + body + tail
-  claim output.follows(before, head[0], body)
+  require writer.checksum == crc.crc32c_of(before.checksum, head + body)
+  require tail.size == 4, little_endian(tail) == writer.checksum
+  require writer.written == before.written + head + body + tail
+  claim writer.follows(before, head[0], body)
 }
 
-proof fn adds_a_record(before: Output, kind: u8, body: [u8], output: Output) {
-  require before.is_open(), output.follows(before, kind, body)
-  claim if with_record(before.stored, kind, body) == some(output.stored) { output.is_open() }
-  claim if kind == 'E' and body.size == 0 { contents_of(output.written) == some(before.stored) }
+proof fn adds_a_record(before: BinaryWriter, kind: u8, body: [u8], writer: BinaryWriter) {
+  require before.is_open(), writer.follows(before, kind, body)
+  claim if with_record(before.stored, kind, body) == some(writer.stored) { writer.is_open() }
+  claim if kind == 'E' and body.size == 0 { contents_of(writer.written) == some(before.stored) }
 
-  reads_a_record(before, kind, body, output, Rest { bytes: [] })
-  if with_record(before.stored, kind, body) == some(output.stored) {
+  reads_a_record(before, kind, body, writer, Rest { bytes: [] })
+  if with_record(before.stored, kind, body) == some(writer.stored) {
     prove every rest: Rest {
-      contents_of(output.written + rest.bytes)
-        == with_records(output.stored, output.checksum, rest.bytes)
+      contents_of(writer.written + rest.bytes)
+        == with_records(writer.stored, writer.checksum, rest.bytes)
     } by {
-      reads_a_record(before, kind, body, output, rest)
+      reads_a_record(before, kind, body, writer, rest)
     }
   }
 }
 
-proof fn reads_a_record(before: Output, kind: u8, body: [u8], output: Output, rest: Rest) {
+proof fn reads_a_record(
+  before: BinaryWriter,
+  kind: u8,
+  body: [u8],
+  writer: BinaryWriter,
+  rest: Rest,
+) {
   spec longer = Rest {
-    bytes: output.written[min(before.written.size, output.written.size)..] + rest.bytes,
+    bytes: writer.written[min(before.written.size, writer.written.size)..] + rest.bytes,
   }
 
-  require before.is_open(), output.follows(before, kind, body)
+  require before.is_open(), writer.follows(before, kind, body)
 
-  claim contents_of(output.written + rest.bytes)
+  claim contents_of(writer.written + rest.bytes)
     == with_records(before.stored, before.checksum, longer.bytes)
   claim first_record(before.checksum, longer.bytes)
-    == some(Record { kind, body, checksum: output.checksum, rest: rest.bytes })
+    == some(Record { kind, body, checksum: writer.checksum, rest: rest.bytes })
 }
 
 proof fn adds_a_run(body: [u8], from: [F16], to: [F16], value: F16, length: Int) {
