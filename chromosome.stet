@@ -5,6 +5,7 @@ part plain, queries, walks, proofs/chromosome, proofs/median
 
 import half { F16 }
 import masks
+import ./halves
 import ./model { are_totals, highest_rank, repeated }
 import ./page { Bases, Page, Slot }
 import ./peaks { Peaks, peak_of }

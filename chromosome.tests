@@ -144,7 +144,7 @@ test "is_greater is the order of floats" {
     expect not is_greater(value, in_order[0]) and not is_greater(in_order[in_order.size - 1], value)
   }
 
-  expect numbers.all(totals.is_number) and not nans.any(totals.is_number)
+  expect numbers.all(halves.is_number) and not nans.any(halves.is_number)
 }
 
 // And on this one.

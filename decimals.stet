@@ -1,6 +1,6 @@
 // Half floats as decimal text, in the form that bedGraph has them.
 import half { F16 }
-import ./totals
+import ./halves
 
 // Returns the half float that a decimal number rounds to, by way of the nearest F64. A number that
 // would become infinite is too large, so an infinity has to be spelled out.
@@ -11,29 +11,27 @@ pub fn parse(field: [u8]) -> F16 fails ParseError {
   text = field.utf8() else fail :malformed
   number = text.parse_float() catch :malformed { return parse_word(field) }
   value = F16.from_f64(number)
-  if is_infinite(value) { fail :too_large }
+  if halves.is_either_infinity(value) { fail :too_large }
   value
 }
 
 fn parse_word(field: [u8]) -> F16 fails ParseError {
-  if field.equals_no_case_ascii("nan") { return F16.from_bits(0x7e00) }
-  if field.equals_no_case_ascii("-nan") { return F16.from_bits(0xfe00) }
-  if field.equals_no_case_ascii("inf") { return F16.from_bits(0x7c00) }
-  if field.equals_no_case_ascii("-inf") { return F16.from_bits(0xfc00) }
+  if field.equals_no_case_ascii("nan") { return halves.nan }
+  if field.equals_no_case_ascii("-nan") { return halves.minus_nan }
+  if field.equals_no_case_ascii("inf") { return halves.plus_infinity }
+  if field.equals_no_case_ascii("-inf") { return halves.minus_infinity }
   fail :malformed
 }
-
-fn is_infinite(value: F16) -> Bool { totals.is_infinity(value) or totals.is_minus_infinity(value) }
 
 // Appends the shortest text that `parse` reads as the same bits, or "nan" for any NaN.
 pub fn put(edit text: Text, value: F16) {
   claim text.bytes == old text.bytes + spelling_of(value)
 
-  if not totals.is_number(value) { return text.add("nan") }
-  if value.bits() >= 0x8000 { text.push('-') }
-  if is_infinite(value) { return text.add("inf") }
+  if not halves.is_number(value) { return text.add("nan") }
+  if halves.has_minus_sign(value) { text.push('-') }
+  if halves.is_either_infinity(value) { return text.add("inf") }
 
-  Digits { number, places } = shortest(F16.from_bits(value.bits() & 0x7fff))
+  Digits { number, places } = shortest(halves.without_sign(value))
   text.add_int(number / powers_of_ten[places])
   if places > 0 {
     text.push('.')
@@ -45,9 +43,9 @@ pub fn put(edit text: Text, value: F16) {
 pub spec fn spelling_of(value: F16) -> [u8] {
   opaque
 
-  if not totals.is_number(value) { return "nan".bytes }
+  if not halves.is_number(value) { return "nan".bytes }
   sign: [u8] = if value.bits() >= 0x8000 { ['-'] } else { [] }
-  if is_infinite(value) { return sign + "inf".bytes }
+  if halves.is_either_infinity(value) { return sign + "inf".bytes }
   Digits { number, places } = shortest(F16.from_bits(value.bits() & 0x7fff))
   whole = sign + signed_decimal(number / powers_of_ten[places])
   if places == 0 {
@@ -83,10 +81,11 @@ fn shortest(magnitude: F16) -> Digits {
 // Returns the decimals on each side of a magnitude, the nearer first. A tie goes to the even one.
 inline fn neighbors(magnitude: F16, places: Places) -> (Digits, Digits) {
   // This is exact, in units of 2^-24 of the last place.
-  scaled = i128(totals.units_of(magnitude)) * powers_of_ten[places]
-  (number, rest) = (Int(scaled >> 24), scaled & 0xff_ffff)
+  scaled = i128(halves.units_of(magnitude)) * powers_of_ten[places]
+  (number, rest) = (Int(scaled >> halves.unit_shift), scaled & (halves.units_in_one - 1))
+  halfway = halves.units_in_one / 2
   (below, above) = (Digits { number, places }, Digits { number: number + 1, places })
-  is_below = rest < 0x80_0000 or (rest == 0x80_0000 and number % 2 == 0)
+  is_below = rest < halfway or (rest == halfway and number % 2 == 0)
   if is_below { (below, above) } else { (above, below) }
 }
 

@@ -1,6 +1,7 @@
 // The terms in which claims describe a plain list that has a value for each base. None of this
 // runs.
 import half { F16 }
+import ./halves
 import ./ranks { Rank, rank_of }
 import ./totals { Totals }
 
@@ -62,16 +63,16 @@ pub proof fn count_over_run(bases: [F16], from: Int, to: Int, bar: Rank, is_over
 // Whether these are the totals of some bases.
 pub spec fn are_totals(these: Totals, bases: [F16]) -> Bool {
   these.sum == sum_of_units(bases)
-    and these.numbers == bases.count(totals.is_number)
-    and these.infinities == bases.count(totals.is_infinity)
-    and these.minus_infinities == bases.count(totals.is_minus_infinity)
+    and these.numbers == bases.count(halves.is_number)
+    and these.infinities == bases.count(halves.is_plus_infinity)
+    and these.minus_infinities == bases.count(halves.is_minus_infinity)
 }
 
 pub spec fn sum_of_units(bases: [F16]) -> Int {
   claim -(1 << 40) * bases.size <= result <= (1 << 40) * bases.size
-  claim -(bases.count(totals.is_number) << 40) <= result <= bases.count(totals.is_number) << 40
+  claim -(bases.count(halves.is_number) << 40) <= result <= bases.count(halves.is_number) << 40
 
-  bases.sum(totals.units_of)
+  bases.sum(halves.units_of)
 }
 
 pub proof fn totals_split(bases: [F16], from: Int, middle: Int, to: Int) {
@@ -80,12 +81,12 @@ pub proof fn totals_split(bases: [F16], from: Int, middle: Int, to: Int) {
   require 0 <= from <= middle <= to <= bases.size
 
   claim sum_of_units(whole) == sum_of_units(first) + sum_of_units(second)
-  claim whole.count(totals.is_number)
-    == first.count(totals.is_number) + second.count(totals.is_number)
-  claim whole.count(totals.is_infinity)
-    == first.count(totals.is_infinity) + second.count(totals.is_infinity)
-  claim whole.count(totals.is_minus_infinity)
-    == first.count(totals.is_minus_infinity) + second.count(totals.is_minus_infinity)
+  claim whole.count(halves.is_number)
+    == first.count(halves.is_number) + second.count(halves.is_number)
+  claim whole.count(halves.is_plus_infinity)
+    == first.count(halves.is_plus_infinity) + second.count(halves.is_plus_infinity)
+  claim whole.count(halves.is_minus_infinity)
+    == first.count(halves.is_minus_infinity) + second.count(halves.is_minus_infinity)
 }
 
 pub proof fn totals_of_run(bases: [F16], from: Int, to: Int, value: F16) {
@@ -93,11 +94,12 @@ pub proof fn totals_of_run(bases: [F16], from: Int, to: Int, value: F16) {
 
   require 0 <= from <= to <= bases.size, every base in from..to { bases[base] == value }
 
-  claim sum_of_units(run) == totals.units_of(value) * (to - from)
-  claim run.count(totals.is_number) == if totals.is_number(value) { to - from } else { 0 }
-  claim run.count(totals.is_infinity) == if totals.is_infinity(value) { to - from } else { 0 }
-  claim run.count(totals.is_minus_infinity)
-    == if totals.is_minus_infinity(value) { to - from } else { 0 }
+  claim sum_of_units(run) == halves.units_of(value) * (to - from)
+  claim run.count(halves.is_number) == if halves.is_number(value) { to - from } else { 0 }
+  claim run.count(halves.is_plus_infinity)
+    == if halves.is_plus_infinity(value) { to - from } else { 0 }
+  claim run.count(halves.is_minus_infinity)
+    == if halves.is_minus_infinity(value) { to - from } else { 0 }
 
   decreases to - from
 

@@ -6,6 +6,7 @@
 part proofs/page
 
 import half { F16 }
+import ./halves
 import ./model { are_totals, highest_rank, repeated }
 import ./ranks { Rank, rank_of }
 import ./totals { Totals }
@@ -257,18 +258,18 @@ inline fn Page.totals_of_runs(self, first: Slot, end: Slot) -> Totals {
   var sum = 0, numbers = u16(0), infinities = u16(0), minus_infinities = u16(0)
   for slot in first..end {
     invariant sum == model.sum_of_units(@bases[@starts[first]..@starts[slot]])
-    invariant numbers == @bases[@starts[first]..@starts[slot]].count(totals.is_number)
-    invariant infinities == @bases[@starts[first]..@starts[slot]].count(totals.is_infinity)
+    invariant numbers == @bases[@starts[first]..@starts[slot]].count(halves.is_number)
+    invariant infinities == @bases[@starts[first]..@starts[slot]].count(halves.is_plus_infinity)
     invariant minus_infinities
-      == @bases[@starts[first]..@starts[slot]].count(totals.is_minus_infinity)
+      == @bases[@starts[first]..@starts[slot]].count(halves.is_minus_infinity)
 
     proof model.totals_of_run(@bases, @starts[slot], @starts[slot + 1], @values[slot])
     proof model.totals_split(@bases, @starts[first], @starts[slot], @starts[slot + 1])
     (value, length) = (@values[slot], @starts[slot + 1] - @starts[slot])
-    sum += totals.units_of_short_run(value, length)
-    numbers += if totals.is_number(value) { length } else { 0 }
-    infinities += if totals.is_infinity(value) { length } else { 0 }
-    minus_infinities += if totals.is_minus_infinity(value) { length } else { 0 }
+    sum += halves.units_of_short_run(value, length)
+    numbers += if halves.is_number(value) { length } else { 0 }
+    infinities += if halves.is_plus_infinity(value) { length } else { 0 }
+    minus_infinities += if halves.is_minus_infinity(value) { length } else { 0 }
   }
 
   Totals { sum, numbers, infinities, minus_infinities }

@@ -25,9 +25,9 @@ fn Chromosome.plain_mean(self, from: Int, to: Int) -> F64? fails BadRange {
   for base in from..to {
     // Each variable describes the bases so far.
     invariant sum == model.sum_of_units(@bases[from..base])
-    invariant numbers == @bases[from..base].count(totals.is_number)
-    invariant has_infinity == (@bases[from..base].count(totals.is_infinity) > 0)
-    invariant has_minus_infinity == (@bases[from..base].count(totals.is_minus_infinity) > 0)
+    invariant numbers == @bases[from..base].count(halves.is_number)
+    invariant has_infinity == (@bases[from..base].count(halves.is_plus_infinity) > 0)
+    invariant has_minus_infinity == (@bases[from..base].count(halves.is_minus_infinity) > 0)
 
     value = @value_at(base)
     proof model.totals_of_run(@bases, base, base + 1, value)
@@ -49,7 +49,7 @@ fn Chromosome.plain_mean(self, from: Int, to: Int) -> F64? fails BadRange {
 
 // Returns a finite value in units of 2^-24, as IEEE 754 defines it.
 fn plain_units(value: F16) -> Int {
-  claim if value.bits() % 0x8000 < 0x7c00 { result == totals.units_of(value) }
+  claim if value.bits() % 0x8000 < 0x7c00 { result == halves.units_of(value) }
 
   bits = Int(value.bits())
   (exponent, fraction) = (bits / 1024 % 32, bits % 1024)

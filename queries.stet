@@ -59,7 +59,7 @@ pub fn Chromosome.mean(self, from: Int, to: Int) -> F64? fails BadRange {
     rounding.is_nearest(
       mean,
       model.sum_of_units(@bases[from..to]),
-      @bases[from..to].count(totals.is_number),
+      @bases[from..to].count(halves.is_number),
     )
   }
 
@@ -69,11 +69,11 @@ pub fn Chromosome.mean(self, from: Int, to: Int) -> F64? fails BadRange {
   prove every end in from..to + 1 {
     Chromosome.plain_mean.after(end - from).sum == model.sum_of_units(@bases[from..end])
       and Chromosome.plain_mean.after(end - from).numbers
-        == @bases[from..end].count(totals.is_number)
+        == @bases[from..end].count(halves.is_number)
       and Chromosome.plain_mean.after(end - from).has_infinity
-        == (@bases[from..end].count(totals.is_infinity) > 0)
+        == (@bases[from..end].count(halves.is_plus_infinity) > 0)
       and Chromosome.plain_mean.after(end - from).has_minus_infinity
-        == (@bases[from..end].count(totals.is_minus_infinity) > 0)
+        == (@bases[from..end].count(halves.is_minus_infinity) > 0)
   }
 
   @totals(from, to).mean()

@@ -16,10 +16,10 @@ import crc
 import half { F16 }
 import leb128
 import ./chromosome { Chromosome }
+import ./halves { is_number }
 import ./lines { Entry, Line, LineFault }
 import ./model { repeated }
 import ./page { Bases }
-import ./totals { is_number }
 
 // The chromosomes stay in the order in which they were added. Names are compared exactly.
 pub data Track { chromosomes: Map<Text, Chromosome> = Map() }
