@@ -1,7 +1,7 @@
 // One chromosome's coverage, as a list of pages of runs.
 //
 // A range is `from` and `to`. As in a BED file, bases count from 0 and `to` isn't included.
-part plain, queries, walks, proofs/chromosome, proofs/median
+part plain, queries, walks, proofs/chromosome, proofs/median, proofs/queries
 
 import half { F16 }
 import masks

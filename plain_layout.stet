@@ -2,14 +2,6 @@
 // code or constants with saving and loading, which are proved against it. None of this runs.
 part of track
 
-// One chromosome, as a file has it.
-internal spec data Stored { name: List<u8>, bases: List<F16> }
-
-// A track's names and bases, in order.
-internal spec fn Track.contents(self) -> List<Stored> {
-  @chromosomes.entry_list().map(entry => Stored { name: entry.key.bytes, bases: entry.value.bases })
-}
-
 // What a file holds, or none if it isn't valid.
 internal spec fn contents_of(file: [u8]) -> List<Stored>? {
   opaque

@@ -31,3 +31,11 @@ pub fn Track.get(self, name: Str) -> edit Chromosome? { @chromosomes.get(name) }
 pub fn Track.get_or_add(edit self, name: Str) -> edit Chromosome {
   @chromosomes.get_or_insert_by(name, () => Chromosome.new())
 }
+
+// One chromosome as a plain list of bases. The claims about both formats are stated in these terms.
+internal spec data Stored { name: List<u8>, bases: List<F16> }
+
+// A track's names and bases, in order.
+internal spec fn Track.contents(self) -> List<Stored> {
+  @chromosomes.entry_list().map(entry => Stored { name: entry.key.bytes, bases: entry.value.bases })
+}
