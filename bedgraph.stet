@@ -22,8 +22,7 @@ pub fn Track.from_bedgraph(text: [u8], gap: F16, sizes: [(Text, Int)]? = none) -
     fails BadLine | BadSizes {
   spec plain = reading_of(text, gap, sizes)
 
-  claim (fails BadSizes(_)) == not are_good_sizes(sizes)
-  claim if fails BadSizes(bad) { first_fault(sizes) == bad }
+  claim first_fault(sizes) == if fails BadSizes(bad) { some(bad) } else { none }
   claim if succeeds { plain.refusal is none and plain.stored == result.contents() }
   claim if fails BadLine(bad) {
     plain.refusal == Refusal { line: bad.line, reason: bad.reason }

@@ -23,8 +23,7 @@ type TextReader {
   }
 
 fn TextReader.new(gap: F16, sizes: [(Text, Int)]?) -> TextReader fails BadSizes {
-  claim succeeds == are_good_sizes(sizes)
-  claim if fails bad { first_fault(sizes) == bad }
+  claim first_fault(sizes) == if fails bad { some(bad) } else { none }
   claim if succeeds { result.reading() == first_reading(gap, sizes) }
 
   given = sizes else return TextReader { track: Track {}, gap, lengths: none }

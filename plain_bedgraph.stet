@@ -16,13 +16,8 @@ internal spec data Reading {
   refusal: Refusal? = none,
 }
 
-internal spec fn are_good_sizes(sizes: [(Text, Int)]?) -> Bool {
-  given = sizes else return true
-  every index in 0..given.size { fault_at(given, index) is none }
-}
-
-// The fault of the first entry that has one.
-spec fn first_fault(sizes: [(Text, Int)]?) -> BadSizes? {
+// The fault of the first entry that has one, or none if the sizes are good.
+internal spec fn first_fault(sizes: [(Text, Int)]?) -> BadSizes? {
   given = try sizes
   fault_at(given, try range_list(0, given.size).find_where(at => fault_at(given, at) is not none))
 }

@@ -4,31 +4,39 @@
 // stretch above its maximum. So this divides integers, and builds the F64 from its bits.
 
 // Whether no F64 is nearer than `mean` to `units / count` units of 2^-24. A tie goes to the even
-// one, and a sum of zero gives 0 and not -0. As IEEE 754 lays it out, an F64 is
-// `significand / 2^(1075 - exponent)`.
+// one, and a sum of zero gives 0 and not -0.
 pub spec fn is_nearest(mean: F64, units: Int, count: Int) -> Bool {
-  bits = Int(mean.bits())
-  if units == 0 { return bits == 0 }
-  (is_negative, exponent) = (bits >= 1 << 63, bits / (1 << 52) % 2048)
-  significand = (1 << 52) + bits % (1 << 52)
-  if is_negative != (units < 0) or not (0 < exponent <= 1075 - 24) { return false }
+  error = error_of(mean, units, count) else return false
+  if error == 0 { return true }
 
   // The next F64 is `count` further from zero on this scale. The one before is as far the other
   // way, or half as far below a power of two.
-  error = significand * count - (max(units, -units) << (1075 - 24 - exponent))
+  significand = significand_of(mean)
   if significand == 1 << 52 and error > 0 { return 4 * error <= count }
   if significand % 2 == 0 { -count <= 2 * error <= count } else { -count < 2 * error < count }
 }
 
 // Whether `mean` is exactly `units / count` units of 2^-24, and isn't -0.
 pub spec fn is_exact(mean: F64, units: Int, count: Int) -> Bool {
-  bits = Int(mean.bits())
-  if units == 0 { return bits == 0 }
-  (is_negative, exponent) = (bits >= 1 << 63, bits / (1 << 52) % 2048)
-  significand = (1 << 52) + bits % (1 << 52)
-  if is_negative != (units < 0) or not (0 < exponent <= 1075 - 24) { return false }
-  significand * count == max(units, -units) << (1075 - 24 - exponent)
+  error_of(mean, units, count) == 0
 }
+
+// How much further from zero `mean` is than `units / count` units of 2^-24, on a scale where its
+// last bit is worth `count`. It's none if `mean` has the wrong sign or an exponent that no mean
+// has, and for a sum of zero, if it's anything but 0.
+spec fn error_of(mean: F64, units: Int, count: Int) -> Int? {
+  bits = Int(mean.bits())
+  if units == 0 {
+    return if bits == 0 { 0 } else { none }
+  }
+
+  (is_negative, exponent) = (bits >= 1 << 63, bits / (1 << 52) % 2048)
+  if is_negative != (units < 0) or not (0 < exponent <= 1075 - 24) { return none }
+  significand_of(mean) * count - (max(units, -units) << (1075 - 24 - exponent))
+}
+
+// As IEEE 754 lays it out, a normal F64 is `significand / 2^(1075 - exponent)`.
+spec fn significand_of(number: F64) -> Int { (1 << 52) + Int(number.bits()) % (1 << 52) }
 
 pub proof fn exact_half_is_unique(a: F64, b: F64, units: Int) {
   require is_exact(a, units, 2), is_exact(b, units, 2)

@@ -11,8 +11,7 @@ fn load_bedgraph_in_pieces(
 ) -> Track fails BadLine | BadSizes {
   spec plain = reading_of(text, gap, sizes)
 
-  claim (fails BadSizes(_)) == not are_good_sizes(sizes)
-  claim if fails BadSizes(bad) { first_fault(sizes) == bad }
+  claim first_fault(sizes) == if fails BadSizes(bad) { some(bad) } else { none }
   claim if succeeds { plain.refusal is none and plain.stored == result.contents() }
   claim if fails BadLine(bad) {
     plain.refusal == Refusal { line: bad.line, reason: bad.reason }

@@ -52,7 +52,7 @@ internal proof fn text_reads_back(whole: [Stored], sizes: [(Text, Int)], left_ou
   require lines.values_read_back(), is_writable(whole), are_sizes_of(sizes, whole)
   require left_out is none or left_out == gap
 
-  claim are_good_sizes(sizes)
+  claim first_fault(sizes) is none
   claim reading.refusal is none and are_same_but_for_nans(reading.stored, whole)
 
   start = first_reading(gap, sizes)
