@@ -2,14 +2,14 @@
 part of track
 
 // The text that has been read so far.
-type TextReader {
+internal type TextReader {
   // Each chromosome ends where its last line did.
   track: Track,
   gap: F16,
 
   // If there are sizes, the length that each of those chromosomes has to reach.
   lengths: List<Bases>?,
-  line_count: Int = 0,
+  internal readonly line_count: Int = 0,
   has_data: Bool = false,
 
   // The text since the last LF.
@@ -22,7 +22,7 @@ type TextReader {
     }
   }
 
-fn TextReader.new(gap: F16, sizes: [(Text, Int)]?) -> TextReader fails BadSizes {
+internal fn TextReader.new(gap: F16, sizes: [(Text, Int)]?) -> TextReader fails BadSizes {
   claim first_fault(sizes) == if fails bad { some(bad) } else { none }
   claim if succeeds { result.reading() == first_reading(gap, sizes) }
 
@@ -42,7 +42,7 @@ fn TextReader.new(gap: F16, sizes: [(Text, Int)]?) -> TextReader fails BadSizes 
   TextReader { track, gap, lengths }
 }
 
-fn TextReader.add_pieces<E>(edit self, next_piece: fn() -> List<u8>? fails E | BadLine)
+internal fn TextReader.add_pieces<E>(edit self, next_piece: fn() -> List<u8>? fails E | BadLine)
     fails E | BadLine {
   while next_piece() is some(piece) { @add_piece(piece) }
 }
@@ -138,7 +138,7 @@ fn TextReader.add_chromosome(edit self, name: Str) -> Int fails LineFault {
   @track.chromosomes.position_or_insert(name, Chromosome.new())
 }
 
-fn TextReader.finish(take self) -> Track fails BadLine {
+internal fn TextReader.finish(take self) -> Track fails BadLine {
   spec last = finished((old self).reading())
 
   claim if succeeds { last.refusal is none and last.stored == result.contents() }

@@ -2,22 +2,22 @@
 part of track
 
 // A file that's being read. `piece[used..]` has the bytes that come next, from `offset` on.
-type BinaryReader {
+internal type BinaryReader {
   piece: List<u8>,
   used: Size,
   offset: Int,
 
   // For proofs, any file, and whether the input has agreed with it so far. It has if its pieces
   // were that file's bytes in order, it ended only at that file's end, and it never failed.
-  file: ProofOnly<List<u8>>,
-  is_file: ProofOnly<Bool>,
+  internal readonly file: ProofOnly<List<u8>>,
+  internal readonly is_file: ProofOnly<Bool>,
 } where used <= piece.size
   claim @offset >= 0
   claim if @is_file {
     @offset <= @file.size and @piece[@used..].is_prefix_of(@file[@offset..])
   }
 
-fn BinaryReader.new(file: ProofOnly<List<u8>>) -> BinaryReader {
+internal fn BinaryReader.new(file: ProofOnly<List<u8>>) -> BinaryReader {
   BinaryReader { piece: [], used: 0, offset: 0, file, is_file: proof_only(true) }
 }
 
@@ -25,11 +25,13 @@ fn BinaryReader.new(file: ProofOnly<List<u8>>) -> BinaryReader {
 spec fn BinaryReader.rest(self) -> [u8] { @file[min(@offset, @file.size)..] }
 
 // How many bytes have arrived, whether they've been read or not.
-spec fn BinaryReader.received(self) -> Int { @offset + @piece.size - @used }
+internal spec fn BinaryReader.received(self) -> Int { @offset + @piece.size - @used }
 
 // However a file is split into pieces, this loads what it holds, or refuses it if it isn't valid.
-fn BinaryReader.read_track<E>(edit self, next_piece: fn() -> List<u8>? fails E | BadFile) -> Track
-    fails E | BadFile {
+internal fn BinaryReader.read_track<E>(
+  edit self,
+  next_piece: fn() -> List<u8>? fails E | BadFile,
+) -> Track fails E | BadFile {
   proved require @offset == 0
   claim @file == old @file
   claim if @is_file and succeeds { contents_of(@file) == some(result.contents()) }

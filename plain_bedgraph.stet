@@ -37,7 +37,7 @@ internal spec fn reading_of(text: [u8], gap: F16, sizes: [(Text, Int)]?) -> Read
   finished(with_text(first_reading(gap, sizes), text))
 }
 
-spec fn first_reading(gap: F16, sizes: [(Text, Int)]?) -> Reading {
+internal spec fn first_reading(gap: F16, sizes: [(Text, Int)]?) -> Reading {
   given = sizes else return Reading { gap, stored: [], lengths: none }
   Reading {
     gap,
@@ -46,7 +46,7 @@ spec fn first_reading(gap: F16, sizes: [(Text, Int)]?) -> Reading {
   }
 }
 
-spec fn with_text(reading: Reading, text: [u8]) -> Reading {
+internal spec fn with_text(reading: Reading, text: [u8]) -> Reading {
   decreases text.size
 
   byte = text.last() else return reading

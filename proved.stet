@@ -1,11 +1,15 @@
 // Laws about several calls. This file is only here for its proofs, and users can't import it.
+
+// A claim says nothing of a call that panics, so no law may index out of range or overflow.
+must only panic explicitly
+
 import half { F16 }
 import ./chromosome { BadRange, Chromosome, Run, Span, TooLong, is_greater }
 import ./decimals
 import ./lines
 import ./model { repeated }
 import ./page { Bases }
-import ./track { BadLine, BadSizes, Track }
+import ./track { BadFile, BadLine, BadSizes, Track }
 
 // Each run starts where the one before it ended, and their lengths add up to the chromosome's.
 pub fn runs_cover_every_base(chromosome: Chromosome) -> Bool {
@@ -144,6 +148,27 @@ pub proof fn loads_back(saved: Track) {
   }
 }
 
+// Loads a file as `load` does, from a source that gives each byte once, in pieces of these sizes
+// and then one for the rest. This is only here for its claims: no way of splitting a file changes
+// what's loaded. `load` can't say so itself, since a claim there has no name for the file.
+pub fn load_in_pieces(file: [u8], sizes: [Size]) -> Track fails BadFile {
+  claim if succeeds { track.contents_of(file) == some(result.contents()) }
+  claim if fails { track.contents_of(file) is none }
+
+  var reader = track.BinaryReader.new(proof_only(file)), given = 0, pieces = 0
+  reader.read_track(() => {
+    invariant reader.is_file and reader.file == file and given == reader.received() <= file.size
+    invariant 0 <= pieces <= sizes.size
+
+    if given == file.size and pieces == sizes.size { return none }
+    size = sizes.get(pieces) else file.size
+    piece = file[given..].first_items(size)
+    given += piece.size
+    pieces = min(pieces + 1, sizes.size)
+    copy piece
+  })
+}
+
 // No file that loads is the start of another that does. So one that's cut off anywhere is refused,
 // and so is one with bytes after its end.
 pub proof fn cut_off_is_refused(file: [u8], size: Int) {
@@ -160,6 +185,46 @@ pub proof fn changed_byte_is_refused(file: [u8], at: Int, byte: u8) {
   claim if Track.from_bytes(file) succeeds { Track.from_bytes(file.with_item_at(at, byte)) fails }
 
   track.change_is_not_valid(file, at, byte)
+}
+
+// Reads text as `load_bedgraph` does, from a source that gives it in pieces of these sizes and then
+// one for the rest. This is only here for its claims, which are those of `from_bedgraph`.
+pub fn load_bedgraph_in_pieces(
+  text: [u8],
+  piece_sizes: [Size],
+  gap: F16,
+  sizes: [(Text, Int)]?,
+) -> Track fails BadLine | BadSizes {
+  spec plain = track.reading_of(text, gap, sizes)
+
+  claim track.first_fault(sizes) == if fails BadSizes(bad) { some(bad) } else { none }
+  claim if succeeds { plain.refusal is none and plain.stored == result.contents() }
+  claim if fails BadLine(bad) {
+    plain.refusal == track.Refusal { line: bad.line, reason: bad.reason }
+  }
+
+  claim never panics except ["deep recursion"]
+
+  var reader = track.TextReader.new(gap, sizes), given = 0, pieces = 0
+  spec start = track.first_reading(gap, sizes)
+  reader.add_pieces(() => {
+    invariant 0 <= given <= text.size and 0 <= pieces <= piece_sizes.size
+    invariant reader.reading() == track.with_text(start, text[..given])
+      and reader.line_count <= given
+
+    if given == text.size and pieces == piece_sizes.size { return none }
+    piece = text[given..].first_items(piece_sizes.get(pieces) else text.size)
+    proof {
+      track.texts_join(start, text[..given], piece)
+      track.refusal_is_final(start, text, given + piece.size)
+    }
+
+    given += piece.size
+    pieces = min(pieces + 1, piece_sizes.size)
+    copy piece
+  })
+
+  reader.finish()
 }
 
 // A track that's written as bedGraph reads back with its sizes and the same gap value, or any if

@@ -1,47 +1,8 @@
 // Terms and lemmas for the proofs of reading bedGraph.
 part of track
 
-// Reads text as `load_bedgraph` does, from a source that gives it in pieces of these sizes and then
-// one for the rest. This is only here for its claims, which are those of `from_bedgraph`.
-fn load_bedgraph_in_pieces(
-  text: [u8],
-  piece_sizes: [Size],
-  gap: F16,
-  sizes: [(Text, Int)]?,
-) -> Track fails BadLine | BadSizes {
-  spec plain = reading_of(text, gap, sizes)
-
-  claim first_fault(sizes) == if fails BadSizes(bad) { some(bad) } else { none }
-  claim if succeeds { plain.refusal is none and plain.stored == result.contents() }
-  claim if fails BadLine(bad) {
-    plain.refusal == Refusal { line: bad.line, reason: bad.reason }
-  }
-
-  claim never panics except ["deep recursion"]
-
-  var reader = TextReader.new(gap, sizes), given = 0, pieces = 0
-  spec start = first_reading(gap, sizes)
-  reader.add_pieces(() => {
-    invariant 0 <= given <= text.size and 0 <= pieces <= piece_sizes.size
-    invariant reader.reading() == with_text(start, text[..given]) and reader.line_count <= given
-
-    if given == text.size and pieces == piece_sizes.size { return none }
-    piece = text[given..].first_items(piece_sizes.get(pieces) else text.size)
-    proof {
-      texts_join(start, text[..given], piece)
-      refusal_is_final(start, text, given + piece.size)
-    }
-
-    given += piece.size
-    pieces = min(pieces + 1, piece_sizes.size)
-    copy piece
-  })
-
-  reader.finish()
-}
-
 // The plain reader's state that matches this one's.
-spec fn TextReader.reading(self) -> Reading {
+internal spec fn TextReader.reading(self) -> Reading {
   Reading {
     gap: @gap,
     stored: @track.contents(),
@@ -57,7 +18,7 @@ spec fn TextReader.reading(self) -> Reading {
 }
 
 // Reading one text and then another is the same as reading them joined.
-proof fn texts_join(reading: Reading, first: [u8], second: [u8]) {
+internal proof fn texts_join(reading: Reading, first: [u8], second: [u8]) {
   claim with_text(with_text(reading, first), second) == with_text(reading, first + second)
   decreases second.size
 
@@ -65,7 +26,7 @@ proof fn texts_join(reading: Reading, first: [u8], second: [u8]) {
 }
 
 // If the start of a text is refused, the whole has the same refusal.
-proof fn refusal_is_final(reading: Reading, text: [u8], size: Int) {
+internal proof fn refusal_is_final(reading: Reading, text: [u8], size: Int) {
   require 0 <= size <= text.size
   claim if with_text(reading, text[..size]).refusal is not none {
     with_text(reading, text) == with_text(reading, text[..size])

@@ -4,27 +4,6 @@
 // written is described by how the reader would carry on after it, whatever came next.
 part of track
 
-// Loads a file as `load` does, from a source that gives each byte once, in pieces of these sizes
-// and then one for the rest. This is only here for its claims: no way of splitting a file changes
-// what's loaded. `load` can't say so itself, since a claim there has no name for the file.
-fn load_in_pieces(file: [u8], sizes: [Size]) -> Track fails BadFile {
-  claim if succeeds { contents_of(file) == some(result.contents()) }
-  claim if fails { contents_of(file) is none }
-
-  var reader = BinaryReader.new(proof_only(file)), given = 0, pieces = 0
-  reader.read_track(() => {
-    invariant reader.is_file and reader.file == file and given == reader.received() <= file.size
-    invariant 0 <= pieces <= sizes.size
-
-    if given == file.size and pieces == sizes.size { return none }
-    size = sizes.get(pieces) else file.size
-    piece = file[given..].first_items(size)
-    given += piece.size
-    pieces = min(pieces + 1, sizes.size)
-    copy piece
-  })
-}
-
 // Unlike an `every` over lists, one over these has no limit on their size.
 spec data Rest { bytes: List<u8> }
 
