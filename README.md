@@ -1,10 +1,56 @@
 # coverage
 
-A Stet package that stores per-base genome coverage as runs of half-precision floats. It answers the
-mean, the median, the maximum and the bases above a threshold in any range, and saves and loads whole
-tracks, in its own binary layout or as bedGraph.
+This is a Stet package for programs that work with read coverage, such as genome browsers, variant
+callers and quality-control tools. Coverage is a depth for each base of a genome. The package stores it
+compactly, as runs of half-precision floats, and answers the mean, the median, the maximum and the
+bases above a threshold in any range. It reads and writes bedGraph, and has a binary layout of its own
+that's smaller and faster.
 
-Add it to a project with `stet add PATH/TO/THIS/FOLDER genomics/coverage`, and then:
+## Read a bedGraph and ask about a range
+
+Make a project with `stet new depths tool empty`. In its folder, add this package with
+`stet add PATH/TO/THIS/FOLDER genomics/coverage`, and save these lines as in.bedgraph:
+
+```bedgraph
+track type=bedGraph
+chr1 0 4 10
+chr1 6 10 30
+chr2 0 5 7
+```
+
+The package touches no files itself, but this program does. So in package.stet, add the line
+`may read in.bedgraph` above `may run nothing`, with the same indent. Then put this in src/main.stet,
+and run it with `stet run`. It prints what the comments beside `Console.print` say.
+
+```stet
+import genomics/coverage { Track }
+import half { F16 }
+import io
+
+fn main() {
+  // Bases that no line covers get this depth. Here those are bases 4 and 5 of chr1.
+  gap = F16.from_f32(0.0)
+  var reader = io.reader("in.bedgraph")
+  track = Track.load_bedgraph(gap, () => reader.next())
+
+  // Bases count from 0, and the range from 0 to 10 ends with base 9.
+  chr1 = track.get("chr1") else return Log.line("there's no chr1")
+  if chr1.mean(0, 10) is some(mean) {
+    Console.print("mean {mean}")  // mean 16
+  }
+
+  if chr1.maximum(0, 10) is some(maximum) {
+    Console.print("maximum {maximum}")  // maximum 30
+  }
+
+  above = chr1.count_above(0, 10, F16.from_f32(20.0))
+  Console.print("{above} bases above 20")  // 4 bases above 20
+}
+```
+
+## Build a track, save it and load it
+
+This example needs `may edit sample.cov` in package.stet.
 
 ```stet
 import genomics/coverage { Track }
@@ -26,11 +72,8 @@ fn main() {
 }
 ```
 
-The package touches no files itself. This example does, so if your package.stet has `limits`, add
-`may edit sample.cov` to them.
-
-demo/main.stet shows more queries. Build it with `stet build demo/main.stet -o tmp/demo`, and
-run `tmp/demo tmp/demo.cov`.
+demo/main.stet shows more queries. In this folder, build it with
+`stet build demo/main.stet -o tmp/demo`, and run `tmp/demo tmp/demo.cov`.
 
 ## Calls
 
@@ -73,22 +116,31 @@ inside the chromosome fails with `BadRange`.
 | `Track.from_bedgraph(text, gap, sizes)` | The same, all at once |
 | `save_bedgraph(gap, write)`, `to_bedgraph(gap)` | Writes a line for each run, in pieces or all at once |
 
-```stet
-gap = F16.from_f32(0.0)
-var reader = io.reader("in.bedgraph")
-track = Track.load_bedgraph(gap, [("chr1", 248_956_422), ("chrM", 16_569)], () => reader.next())
-io.save_with("out.bedgraph", write => track.save_bedgraph(gap, write))
+This example reads the same in.bedgraph with its chromosomes' sizes, writes it and reads it back. It
+also needs `may edit out.bedgraph` in package.stet.
 
-// These are the track's own sizes. With them, it reads back whole.
-sizes = track.chromosomes.map((name, chromosome) => (name, Int(chromosome.length)))
-var written = io.reader("out.bedgraph")
-Console.print("{Track.load_bedgraph(gap, sizes, () => written.next()) == track}")  // true
+```stet
+import genomics/coverage { Track }
+import half { F16 }
+import io
+
+fn main() {
+  gap = F16.from_f32(0.0)
+  var reader = io.reader("in.bedgraph")
+  track = Track.load_bedgraph(gap, [("chr1", 12), ("chr2", 5), ("chrM", 8)], () => reader.next())
+  io.save_with("out.bedgraph", write => track.save_bedgraph(gap, write))
+
+  // These are the track's own sizes. With them, it reads back whole.
+  sizes = track.chromosomes.map((name, chromosome) => (name, Int(chromosome.length)))
+  var written = io.reader("out.bedgraph")
+  Console.print("{Track.load_bedgraph(gap, sizes, () => written.next()) == track}")  // true
+}
 ```
 
 - **Bases that no line covers get the `gap` value.** Use 0 for depth, or a NaN for no data. When
   writing, runs of `gap` are left out, or none are if you don't pass it.
 - **`sizes` is optional.** With it, the track has exactly those chromosomes, in that order and of those
-  lengths. Without it, each ends where its last line does, so a gap at its end is lost.
+  lengths. Without it, each ends where its last line does.
 - **Reading fails with `BadLine { line, reason }`,** for the first bad line. The reason is `:malformed`,
   `:value_too_large`, `:out_of_order`, `:not_in_sizes`, `:past_the_end` or `:second_track`.
 - **Sizes fail with `BadSizes`,** before any text is read, for the first entry at fault. It's
@@ -99,12 +151,24 @@ Console.print("{Track.load_bedgraph(gap, sizes, () => written.next()) == track}"
   back, as `chr 2`, `#2` and `track` couldn't.
 - **Lines end in LF or CRLF,** and a CR alone is malformed. A byte order mark is ignored at the very
   start of the text, but is malformed at the start of a later line, as in files that were joined.
-- **Values are rounded to half floats,** so 2049 is read as 2048. One of 65,520 or more is refused.
-- **bedGraph has no checksum or end mark,** so text that's cut off or damaged may still be read.
 - In pieces, the reader holds one piece and one line, however long that is, and the writer holds about
   64 KB. NOTES.md has the rest of the text's rules.
 
+### What bedGraph can lose with no warning
+
+- **Text from a writer that died is usually read without complaint,** since bedGraph has no checksum
+  or end mark. So check that the writer finished, and don't overwrite a file that's being read. Text
+  that's damaged in other ways may be read too.
+- **Writing with a gap and reading without sizes loses a chromosome that's all gap.** It also loses the
+  gap at any other chromosome's end, which changes that one's length and its overall mean and median.
+- **Two samples that are joined with no `track` line between them are blended** into one track, if
+  their lines are in order.
+- **Values are rounded to half floats.** So 2049 is read as 2048, and a value as small as 2e-8 is read
+  as 0. Only a value that's too large, at 65,520 or more, is refused.
+
 ## Size and speed
+
+These sizes and speeds are for native builds. JavaScript is much slower, and takes more memory.
 
 Runs are kept in pages, with a summary of each page, so `mean` and `maximum` take logarithmic time. The
 threshold queries visit each page's summary in the range, and read only the pages that the threshold
@@ -134,9 +198,9 @@ slow/whole_genome.sh runs bench/main.stet on a simulated 30x human genome, with 
 
 ## What's proved
 
-Several rules compare the code with a plain version, which is slow but short enough to check by eye.
-The laws about several calls are in proved.stet. The proofs assume that memory doesn't run out, and
-rely on what Stet's own libraries claim.
+These rules are proved for every input. Several compare the code with a plain version, which is slow
+but short enough to check by eye. The proofs assume that memory doesn't run out, and rely on what
+Stet's own libraries claim.
 
 **Storing**
 - A chromosome holds exactly the bits that were appended, in order. An append fails only if the
@@ -148,7 +212,9 @@ rely on what Stet's own libraries claim.
 - The runs cover consecutive bases with no gaps or overlaps, and their lengths add up to the
   chromosome's. Neighboring bases share a run exactly when their bits are equal.
 
-**Queries,** however long the range is
+**Queries**
+
+These hold however long the range is.
 - `maximum`, `mean` and `count_above` give the same answers as the base-by-base scans in plain.stet.
 - A mean of finite values is the F64 that's nearest to their exact mean, and a tie goes to the even
   one.
@@ -175,7 +241,9 @@ rely on what Stet's own libraries claim.
 - `from_bytes` says `not_a_track` exactly when a file doesn't start as a track does, however short it is.
 - Splitting a file into pieces doesn't change whether it loads, or the track that it gives.
 
-**bedGraph,** apart from how a value is read and written, which is only tested
+**bedGraph**
+
+These leave out how a value is read and written, which is only tested.
 - `from_bedgraph` gives the track that the plain reader in plain_bedgraph.stet does, or refuses the same
   line for the same reason.
 - Sizes are refused exactly when they have a name that `to_bedgraph` refuses, repeat a name or have a
@@ -193,22 +261,42 @@ rely on what Stet's own libraries claim.
 
 ## What's only tested
 
-- **What a float's bits mean.** The proofs see only bits. Tests check their idea of a half float's value
-  and order on all 65,536, and their idea of the nearest F64 against the processor's division and
-  exact fractions.
-- **bedGraph values,** including which ones are malformed or too large. Every half float is written
-  with the fewest places and reads back. Numbers are rounded rightly at and beside every tie. Other
-  spellings are tested by examples.
-- **The calls that work in pieces:** `save`, `load`, `save_bedgraph` and `load_bedgraph`. Each is two or
-  three lines that call the proved writer or reader. Tests check that a failed write or read is passed
-  on, and that `save_bedgraph` writes small pieces, and nothing for a refused track.
-- **Time.** Tests check that a long run costs `median` and bedGraph no time per base. The other speeds
-  above are only measured.
-- **A refusal's details:** which name a `BadName` gives, and a `BadFile`'s reason and offset, apart
-  from `not_a_track`.
-- **Other damage to a binary file:** a changed size, several changed bytes, and records that were lost,
-  repeated or swapped. Catching these can't be proved, since CRC-32C misses about one such change in 4
-  billion, and doesn't stop a forgery.
-- **That plain_layout.stet is the layout that layout.stet describes,** by a file worked out by hand.
+- **What a float's bits mean is only tested,** since the proofs see only bits. Tests check their idea
+  of a half float's value and order on all 65,536, and their idea of the nearest F64 against the
+  processor's division and exact fractions.
+- **bedGraph values are only tested,** including which ones are malformed or too large. Every half
+  float is written with the fewest places and reads back. Numbers are rounded rightly at and beside
+  every tie. Other spellings are tested by examples.
+- **The calls that work in pieces have no claims of their own.** They are `save`, `load`,
+  `save_bedgraph` and `load_bedgraph`, and each is two or three lines that call the proved writer or
+  reader. Tests check that a failed write or read is passed on, and that `save_bedgraph` writes small
+  pieces, and nothing for a refused track.
+- **Time isn't proved.** Tests check that a long run costs `median` and bedGraph no time per base. The
+  other speeds above are only measured.
+- **Some details of a refusal are only tested.** Those are its words, which name a `BadName` gives, and
+  a `BadFile`'s reason and offset, apart from `not_a_track`.
+- **Other damage to a binary file is only tested.** That covers a changed size, several changed bytes,
+  and records that were lost, repeated or swapped. Catching these can't be proved, since CRC-32C misses
+  about one such change in 4 billion, and doesn't stop a forgery.
+- **One file that was worked out by hand checks the layout,** to show that plain_layout.stet reads what
+  layout.stet describes.
 
 A negative length for `append_run` is checked at run time, and panics.
+
+## Where things are
+
+- coverage.stet lists the types that importers get, and track.stet has `Track`.
+- chromosome.stet stores a chromosome in the pages of page.stet. Its queries are in queries.stet and
+  walks.stet, and they rest on starts.stet, peaks.stet, ranks.stet, totals.stet and rounding.stet.
+- halves.stet says what a half float's bits mean.
+- layout.stet has the calls and errors of binary files, and bedgraph.stet has those of bedGraph. Each
+  has its reader and its writer beside it, as in bedgraph_reader.stet. lines.stet has the form of a
+  bedGraph line and the rule for names, and decimals.stet has the form of a value.
+- plain.stet and the other plain_ files are the plain versions that the code is proved against, so
+  keep them apart from it. model.stet has the terms for a list of bases, and their lemmas.
+- The laws about several calls are in proved.stet, and most lemmas are in proofs/.
+- Tests are beside each module and in tests/. They share samples.tests, tests/pieces.tests and
+  tests/bedgraph_samples.tests. The scripts in test/ run this page's examples and the largest
+  chromosome, and those in slow/ run the programs of bench/ on a whole genome.
+
+To check a change, run `stet prove --thorough` and then `stet test --thorough --scripts`.

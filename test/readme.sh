@@ -1,5 +1,5 @@
 #!/bin/sh
-# Runs the README's code, in programs that import the package.
+# Runs the README's code on the README's input, in programs that import the package.
 set -e
 mkdir -p tmp
 readme=$(pwd)/README.md
@@ -7,23 +7,21 @@ folder=$(mktemp -d "$(pwd)/tmp/readme_XXXXXX")
 trap 'rm -r "$folder"' EXIT
 cd "$folder"
 
-# Each block has to print what the comments on its `Console.print` lines say.
-printf 'chr1 0 5 10\n' > in.bedgraph
-awk '/^```$/ { file = "" } file { print > file } /^```stet$/ { file = "block" ++count }' "$readme"
+# Each block is a whole program, and has to print what the comments on its `Console.print` lines say.
+awk '
+  /^```$/ { file = "" }
+  file { print > file }
+  /^```bedgraph$/ { file = "in.bedgraph" }
+  /^```stet$/ { file = "block" ++count }
+' "$readme"
 for block in block*; do
-  if grep -q '^fn main' "$block"; then
-    sed 's|genomics/coverage|coverage|' "$block"
-  else
-    printf 'import coverage { Track }\nimport half { F16 }\nimport io\n\nfn main() {\n'
-    sed 's/^./  &/' "$block"
-    echo '}'
-  fi > example.stet
+  sed 's|genomics/coverage|coverage|' "$block" > example.stet
   stet run example.stet > printed
   sed -n 's|.*Console.print(.*  // ||p' "$block" | diff - printed
 done
 
 # A track's own sizes work whether they're kept or passed straight in.
-own_sizes=$(sed -n 's/^sizes = //p' "$readme")
+own_sizes=$(sed -n 's/^  sizes = //p' "$readme")
 cat > sizes.stet <<END
 import coverage { Track }
 import half { F16 }
