@@ -38,10 +38,7 @@ pub inline fn is_number(value: F16) -> Bool { without_sign(value).bits() <= expo
 
 pub inline fn is_plus_infinity(value: F16) -> Bool { value == plus_infinity }
 pub inline fn is_minus_infinity(value: F16) -> Bool { value == minus_infinity }
-
-pub inline fn is_either_infinity(value: F16) -> Bool {
-  is_plus_infinity(value) or is_minus_infinity(value)
-}
+pub inline fn is_either_infinity(value: F16) -> Bool { without_sign(value) == plus_infinity }
 
 // Returns a finite value in units. Any other counts as 0 units.
 pub inline fn units_of(value: F16) -> Int {
