@@ -39,7 +39,8 @@ pub fn put(edit text: Text, value: F16) {
   }
 }
 
-// What `put` appends, for claims to name. The tests say that these are the right digits.
+// What `put` appends, for claims to name. The tests say that these are the right digits. This has
+// its own masks for the sign, so that it checks the ones that `put` uses.
 pub spec fn spelling_of(value: F16) -> [u8] {
   opaque
 
